@@ -1,0 +1,23 @@
+# Notes
+
+## Open questions
+SPEC.md is a brief, so these were decided without the owner.
+
+- **May a conversion be read backward, or chained through a third scale?** Decided no. Tables round,
+  so either would be a guess. Each direction that an order needs has to be supplied.
+- **What is a mismatched shared mold?** Decided: a fit that fails where one of the two parts comes
+  from a mold that serves more than one size or width of that style. Two parts from one mold may
+  have different dimensions, as they would after trimming.
+- **Do widths convert?** Decided no. An order has to use the style's own names for its widths.
+- **May one factory borrow another's tools, and does capacity matter?** Decided no. The factory on
+  an order line needs every tool of every part of that shoe, and one of each is enough.
+
+## Rules that must always hold
+1. A shoe passes only if its size and width have exactly one actual part in every required position.
+2. A size converts only by an entry in the supplied tables. Nothing is guessed between entries, or
+   picked from entries that disagree.
+3. A shoe never passes with parts that don't fit, or whose fit can't be measured.
+4. A shoe never passes at a factory that lacks a tool for one of its parts.
+5. A shoe that can be built is never reported.
+6. A pair with several faults counts once in the total of affected pairs, and no pair is lost.
+7. A reported range holds only sizes that have the fault, and its pairs are those of its sizes.

@@ -1,0 +1,31 @@
+// What it means for a shoe to be buildable, in the words of the spec. None of this runs. The code
+// in faults.stet is proved to report a shoe exactly when this definition rejects it.
+import ./catalog { Catalog, Shoe, Style }
+import ./positions { Fitting, Position, lists_nothing, lists_only }
+import ./sizes { Lookup, converts_to }
+
+pub spec fn is_buildable(catalog: Catalog, shoe: Shoe) -> Bool {
+  style = catalog.styles.get(shoe.style) else return false
+  any fitting: Fitting {
+    is_built_as(catalog, style, shoe, fitting)
+      and every _, position in style.positions { is_filled(catalog, position, fitting) }
+  }
+}
+
+// The style is made in the ordered width, and the tables convert the ordered size to just this one.
+pub spec fn is_built_as(catalog: Catalog, style: Style, shoe: Shoe, fitting: Fitting) -> Bool {
+  scale = catalog.scales.get(shoe.scale) else return false
+  from_size = scale.labels.find(shoe.size) else return false
+  lookup = Lookup { from_scale: shoe.scale, from_size, to_scale: style.scale }
+  converts_to(catalog.conversions, lookup, fitting.size)
+    and fitting.width == shoe.width
+    and style.widths.has(shoe.width)
+}
+
+// The position has exactly one part, which exists. One that's optional may have none instead.
+pub spec fn is_filled(catalog: Catalog, position: Position, fitting: Fitting) -> Bool {
+  if lists_nothing(position, fitting) { return not position.is_required }
+  any part: Text {
+    lists_only(position, fitting, part) and catalog.parts.has(part)
+  }
+}

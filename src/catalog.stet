@@ -1,0 +1,18 @@
+// Everything that the footwear group supplies, apart from the order.
+import ./parts { Part }
+import ./positions { Position }
+import ./sizes { Conversions, Scale }
+
+// A model of shoe. Its parts list is written in one scale, which ordered sizes are converted to.
+pub data Style { scale: Text, widths: List<Text>, positions: Map<Text, Position> = Map() }
+
+// Each map is keyed by name.
+pub data Catalog {
+  scales: Map<Text, Scale> = Map(),
+  conversions: Conversions = Map(),
+  styles: Map<Text, Style> = Map(),
+  parts: Map<Text, Part> = Map(),
+}
+
+// One kind of shoe, in the words of the order. Any of these names may be unknown to the catalog.
+pub data Shoe { style: Text, factory: Text, scale: Text, size: Text, width: Text }

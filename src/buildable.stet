@@ -1,6 +1,7 @@
 // What it means for a shoe to be buildable, in the words of the spec. None of this runs. The code
 // in faults.stet is proved to report a shoe exactly when this definition rejects it.
 import ./catalog { Catalog, Shoe, Style }
+import ./fits { Fit, fit_together }
 import ./positions { Fitting, Position, lists_nothing, lists_only }
 import ./sizes { Lookup, converts_to }
 
@@ -9,6 +10,7 @@ pub spec fn is_buildable(catalog: Catalog, shoe: Shoe) -> Bool {
   any fitting: Fitting {
     is_built_as(catalog, style, shoe, fitting)
       and every _, position in style.positions { is_filled(catalog, position, fitting) }
+      and every _, fit in style.fits { is_met(catalog, style, fit, fitting) }
   }
 }
 
@@ -27,5 +29,19 @@ pub spec fn is_filled(catalog: Catalog, position: Position, fitting: Fitting) ->
   if lists_nothing(position, fitting) { return not position.is_required }
   any part: Text {
     lists_only(position, fitting, part) and catalog.parts.has(part)
+  }
+}
+
+// Whichever actual parts fill the fit's two positions, they fit together.
+pub spec fn is_met(catalog: Catalog, style: Style, fit: Fit, fitting: Fitting) -> Bool {
+  first_position = style.positions.get(fit.first.position) else return false
+  second_position = style.positions.get(fit.second.position) else return false
+  every first_name, first in catalog.parts {
+    every second_name, second in catalog.parts {
+      if lists_only(first_position, fitting, first_name)
+          and lists_only(second_position, fitting, second_name) {
+        fit_together(fit, first, second)
+      }
+    }
   }
 }

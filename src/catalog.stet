@@ -1,10 +1,19 @@
 // Everything that the footwear group supplies, apart from the order.
+import ./fits { Fit }
 import ./parts { Part }
 import ./positions { Position }
 import ./sizes { Conversions, Scale }
 
 // A model of shoe. Its parts list is written in one scale, which ordered sizes are converted to.
-pub data Style { scale: Text, widths: List<Text>, positions: Map<Text, Position> = Map() }
+pub data Style {
+  scale: Text,
+  widths: List<Text>,
+  positions: Map<Text, Position> = Map(),
+  fits: Map<Text, Fit> = Map(),
+}
+  where every _, fit in fits {
+    positions.has(fit.first.position) and positions.has(fit.second.position)
+  }
 
 // Each map is keyed by name.
 pub data Catalog {

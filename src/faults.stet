@@ -1,6 +1,8 @@
 // Finds every reason why one shoe can't be built.
 import ./buildable
 import ./catalog { Catalog, Shoe, Style }
+import ./fits { Fit }
+import ./parts { Millimeters }
 import ./positions { Fitting, Position }
 import ./sizes { Lookup, Rank }
 
@@ -13,6 +15,12 @@ pub type Fault =
   | no_part(position: Text)
   | unknown_part(position: Text, part: Text)
   | several_parts(position: Text, parts: List<Text>)
+  | unmeasured(Joint)
+  | gap_too_small(Joint, gap: Millimeters)
+  | gap_too_large(Joint, gap: Millimeters)
+
+// A fit of the style, with the two parts that meet there in this shoe.
+pub data Joint { fit: Text, first_part: Text, second_part: Text }
 
 // Where a shoe falls in its style's parts list, or why it falls nowhere.
 pub type Placement = placed(Fitting) | unplaced(Fault)
@@ -44,6 +52,24 @@ fn position_fault(catalog: Catalog, position: Position, fitting: Fitting) -> Fau
   }
 }
 
+// A fit is only tested if both its positions have an actual part. If one has none, either that's
+// already a fault or the position is optional.
+fn fit_fault(catalog: Catalog, style: Style, fit: Fit, fitting: Fitting) -> Fault? {
+  require style.positions.has(fit.first.position), style.positions.has(fit.second.position)
+  claim (result is none) == buildable.is_met(catalog, style, fit, fitting)
+
+  :one(first_part) = style.positions[fit.first.position].resolve(fitting) else return none
+  :one(second_part) = style.positions[fit.second.position].resolve(fitting) else return none
+  outcome = fit.try_on(try catalog.parts.get(first_part), try catalog.parts.get(second_part))
+  joint = Joint { fit: fit.name, first_part, second_part }
+  match outcome {
+    :fits => none
+    :unmeasured => :unmeasured(joint)
+    :too_small(gap) => :gap_too_small(joint, gap)
+    :too_large(gap) => :gap_too_large(joint, gap)
+  }
+}
+
 pub fn of_shoe(catalog: Catalog, shoe: Shoe) -> List<Fault> {
   claim result.is_empty() == buildable.is_buildable(catalog, shoe)
 
@@ -54,4 +80,5 @@ pub fn of_shoe(catalog: Catalog, shoe: Shoe) -> List<Fault> {
   }
 
   style.positions.filter_map((_, position) => position_fault(catalog, position, fitting))
+    + style.fits.filter_map((_, fit) => fit_fault(catalog, style, fit, fitting))
 }

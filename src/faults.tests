@@ -1,4 +1,5 @@
-import ./parts { Part }
+import ./fits { Measure }
+import ./parts { Length, Part }
 import ./positions { Row }
 import ./sizes { Scale }
 
@@ -8,6 +9,15 @@ fn position(name: Str, is_required: Bool, rows: [(Rank, Rank, Str)]) -> (Text, P
 }
 
 fn eu_to_us(size: Rank) -> Lookup { Lookup { from_scale: "EU", from_size: size, to_scale: "US" } }
+
+fn on_last(position: Str) -> (Text, Fit) {
+  name = "{position} on last"
+  first = Measure { position, dimension: "length" }
+  second = Measure { position: "last", dimension: "length" }
+  (name, Fit { name, first, second, min: 0, max: 8 })
+}
+
+fn part(length: Length) -> Part { Part { dimensions: Map.of_pairs([("length", length)]) } }
 
 // Sizes 8 and 9 share a sole, and each has its own last. Size 10 has no parts.
 fn sample() -> Catalog {
@@ -19,6 +29,7 @@ fn sample() -> Catalog {
       position("last", true, [(0, 0, "L8"), (1, 1, "L9")]),
       position("shank", false, []),
     ]),
+    fits: Map.of_pairs([on_last("sole"), on_last("shank")]),
   }
 
   Catalog {
@@ -28,7 +39,7 @@ fn sample() -> Catalog {
     ]),
     conversions: Map.of_pairs([(eu_to_us(0), [0]), (eu_to_us(2), [1, 2])]),
     styles: Map.of_pairs([("boot", boot)]),
-    parts: Map.of_pairs([("S", Part {}), ("L8", Part {}), ("L9", Part {})]),
+    parts: Map.of_pairs([("S", part(280)), ("L8", part(272)), ("L9", part(280))]),
   }
 }
 
@@ -65,4 +76,28 @@ test "a shoe that can't be placed in the parts list has just that fault" {
   expect of_shoe(sample(), boot("UK", "8")) == [:unknown_size]
   expect of_shoe(sample(), Shoe { ..boot("US", "8"), width: "2E" }) == [:unknown_width]
   expect of_shoe(sample(), Shoe { ..boot("US", "8"), style: "clog" }) == [:unknown_style]
+}
+
+test "a shared sole can fit one of its sizes and not the other" {
+  var catalog = sample()
+  catalog.parts["S"] = part(279)
+  joint = Joint { fit: "sole on last", first_part: "S", second_part: "L9" }
+  expect of_shoe(catalog, boot("US", "8")) == []
+  expect of_shoe(catalog, boot("US", "9")) == [:gap_too_small(joint, -1)]
+}
+
+test "a fit that can't be measured is a fault" {
+  var catalog = sample()
+  catalog.parts["L8"].dimensions.clear()
+  joint = Joint { fit: "sole on last", first_part: "S", second_part: "L8" }
+  expect of_shoe(catalog, boot("US", "8")) == [:unmeasured(joint)]
+}
+
+test "an optional part has to fit in the sizes that have it" {
+  var catalog = sample()
+  catalog.parts["K"] = part(290)
+  catalog.styles["boot"].positions["shank"] = position("shank", false, [(1, 1, "K")]).1
+  joint = Joint { fit: "shank on last", first_part: "K", second_part: "L9" }
+  expect of_shoe(catalog, boot("US", "8")) == []
+  expect of_shoe(catalog, boot("US", "9")) == [:gap_too_large(joint, 10)]
 }

@@ -2,15 +2,18 @@
 // in faults.stet is proved to report a shoe exactly when this definition rejects it.
 import ./catalog { Catalog, Shoe, Style }
 import ./fits { Fit, fit_together }
+import ./parts { Tooling, can_make }
 import ./positions { Fitting, Position, lists_nothing, lists_only }
 import ./sizes { Lookup, converts_to }
 
 pub spec fn is_buildable(catalog: Catalog, shoe: Shoe) -> Bool {
   style = catalog.styles.get(shoe.style) else return false
+  tooling = catalog.factories.get(shoe.factory) else return false
   any fitting: Fitting {
     is_built_as(catalog, style, shoe, fitting)
       and every _, position in style.positions { is_filled(catalog, position, fitting) }
       and every _, fit in style.fits { is_met(catalog, style, fit, fitting) }
+      and every _, position in style.positions { is_tooled(catalog, tooling, position, fitting) }
   }
 }
 
@@ -43,5 +46,17 @@ pub spec fn is_met(catalog: Catalog, style: Style, fit: Fit, fitting: Fitting) -
         fit_together(fit, first, second)
       }
     }
+  }
+}
+
+// Whichever actual part fills the position, the factory can make it.
+pub spec fn is_tooled(
+  catalog: Catalog,
+  tooling: Tooling,
+  position: Position,
+  fitting: Fitting,
+) -> Bool {
+  every name, part in catalog.parts {
+    if lists_only(position, fitting, name) { can_make(tooling, part) }
   }
 }

@@ -1,6 +1,6 @@
 // Everything that the footwear group supplies, apart from the order.
 import ./fits { Fit }
-import ./parts { Part }
+import ./parts { Part, Tooling }
 import ./positions { Position }
 import ./sizes { Conversions, Scale }
 
@@ -21,6 +21,7 @@ pub data Catalog {
   conversions: Conversions = Map(),
   styles: Map<Text, Style> = Map(),
   parts: Map<Text, Part> = Map(),
+  factories: Map<Text, Tooling> = Map(),
 }
 
 // One kind of shoe, in the words of the order. Any of these names may be unknown to the catalog.

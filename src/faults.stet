@@ -2,12 +2,13 @@
 import ./buildable
 import ./catalog { Catalog, Shoe, Style }
 import ./fits { Fit }
-import ./parts { Millimeters }
+import ./parts { Millimeters, Tooling }
 import ./positions { Fitting, Position }
 import ./sizes { Lookup, Rank }
 
 pub type Fault =
   | unknown_style
+  | unknown_factory
   | unknown_size
   | unknown_width
   | no_conversion
@@ -18,6 +19,7 @@ pub type Fault =
   | unmeasured(Joint)
   | gap_too_small(Joint, gap: Millimeters)
   | gap_too_large(Joint, gap: Millimeters)
+  | missing_tools(position: Text, part: Text, tools: List<Text>)
 
 // A fit of the style, with the two parts that meet there in this shoe.
 pub data Joint { fit: Text, first_part: Text, second_part: Text }
@@ -70,6 +72,21 @@ fn fit_fault(catalog: Catalog, style: Style, fit: Fit, fitting: Fitting) -> Faul
   }
 }
 
+// As with fits, only a position that has an actual part is tested.
+fn tooling_fault(
+  catalog: Catalog,
+  tooling: Tooling,
+  position: Position,
+  fitting: Fitting,
+) -> Fault? {
+  claim (result is none) == buildable.is_tooled(catalog, tooling, position, fitting)
+
+  :one(name) = position.resolve(fitting) else return none
+  part = try catalog.parts.get(name)
+  tools = part.missing_tools(tooling)
+  if tools.is_empty() { none } else { :missing_tools(position.name, name, tools) }
+}
+
 pub fn of_shoe(catalog: Catalog, shoe: Shoe) -> List<Fault> {
   claim result.is_empty() == buildable.is_buildable(catalog, shoe)
 
@@ -79,6 +96,12 @@ pub fn of_shoe(catalog: Catalog, shoe: Shoe) -> List<Fault> {
     :unplaced(fault) => return [fault]
   }
 
-  style.positions.filter_map((_, position) => position_fault(catalog, position, fitting))
-    + style.fits.filter_map((_, fit) => fit_fault(catalog, style, fit, fitting))
+  of_positions =
+    style.positions.filter_map((_, position) => position_fault(catalog, position, fitting))
+  of_fits = style.fits.filter_map((_, fit) => fit_fault(catalog, style, fit, fitting))
+  tooling =
+    catalog.factories.get(shoe.factory) else return of_positions + of_fits + [:unknown_factory]
+  of_tooling =
+    style.positions.filter_map((_, position) => tooling_fault(catalog, tooling, position, fitting))
+  of_positions + of_fits + of_tooling
 }

@@ -40,6 +40,7 @@ fn sample() -> Catalog {
     conversions: Map.of_pairs([(eu_to_us(0), [0]), (eu_to_us(2), [1, 2])]),
     styles: Map.of_pairs([("boot", boot)]),
     parts: Map.of_pairs([("S", part(280)), ("L8", part(272)), ("L9", part(280))]),
+    factories: Map.of_pairs([("Porto", Set())]),
   }
 }
 
@@ -100,4 +101,27 @@ test "an optional part has to fit in the sizes that have it" {
   joint = Joint { fit: "shank on last", first_part: "K", second_part: "L9" }
   expect of_shoe(catalog, boot("US", "8")) == []
   expect of_shoe(catalog, boot("US", "9")) == [:gap_too_large(joint, 10)]
+}
+
+test "a factory needs a part's mold and each of its other tools" {
+  var catalog = sample()
+  catalog.parts["S"] = Part { ..part(280), mold: "M", other_tools: ["press", "trimmer", "M"] }
+  catalog.factories["Porto"] = Set.of(["press"])
+  catalog.factories["Leon"] = Set.of(["M", "press", "trimmer"])
+  expect of_shoe(catalog, boot("US", "8")) == [:missing_tools("sole", "S", ["trimmer", "M"])]
+  expect of_shoe(catalog, Shoe { ..boot("US", "8"), factory: "Leon" }) == []
+
+  catalog.parts["S"].other_tools.clear()
+  expect of_shoe(catalog, boot("US", "8")) == [:missing_tools("sole", "S", ["M"])]
+}
+
+test "a factory needs no tools for the sizes that it isn't making" {
+  var catalog = sample()
+  catalog.parts["L9"].other_tools.push("L9")
+  expect of_shoe(catalog, boot("US", "8")) == []
+}
+
+test "an unknown factory doesn't hide a shoe's other faults" {
+  expect of_shoe(sample(), Shoe { ..boot("US", "10"), factory: "Oporto" })
+    == [:no_part("sole"), :no_part("last"), :unknown_factory]
 }

@@ -1,0 +1,61 @@
+// An order, and the count of its pairs that can't be built.
+import ./buildable { is_buildable }
+import ./catalog { Catalog, Shoe }
+import ./faults { Fault }
+
+pub type Pairs = Int where it >= 0
+
+// Lines for the same shoe are added together, so each pair belongs to exactly one entry.
+pub type Order { pub readonly shoes: Map<Shoe, Pairs> = Map(), pub readonly total: Pairs = 0 }
+  claim @total == @shoes.values().sum()
+
+pub data TooManyPairs {}
+
+pub fn Order.new() -> Order { Order {} }
+
+// A line of no pairs, as a size grid has at its ends, doesn't order its shoe.
+pub fn Order.add(edit self, shoe: Shoe, pairs: Pairs) {
+  claim fails == (old @total + pairs > Int.max_value())
+  claim if succeeds { @total == old @total + pairs }
+  claim if succeeds {
+    (@shoes.get(shoe) else 0) == ((old @shoes).get(shoe) else 0) + pairs
+  }
+
+  claim every other: Shoe {
+    other == shoe or @shoes.get(other) == (old @shoes).get(other)
+  }
+
+  if pairs == 0 { return }
+  @total = @total.checked_add(pairs) else fail TooManyPairs {}
+  @shoes.get_or_insert(shoe, 0) += pairs
+}
+
+pub data FailedShoe { shoe: Shoe, pairs: Pairs, faults: List<Fault> }
+
+pub data Verdict { ordered_pairs: Pairs, affected_pairs: Pairs, failed: List<FailedShoe> }
+
+pub fn Order.check(self, catalog: Catalog) -> Verdict {
+  claim result.ordered_pairs == @total
+  claim result.affected_pairs
+    == @shoes.entry_list()
+      .sum(entry => if is_buildable(catalog, entry.key) { 0 } else { entry.value })
+
+  // However many faults there are, no more pairs are affected than were ordered.
+  claim result.affected_pairs <= result.ordered_pairs
+
+  // The shoes that are listed account for the total, and none of them could have been built.
+  claim result.affected_pairs == result.failed.sum(each => each.pairs)
+  claim every each in result.failed {
+    @shoes.get(each.shoe) == each.pairs and not is_buildable(catalog, each.shoe)
+  }
+
+  var failed = List<FailedShoe>(), affected_pairs = 0
+  for shoe, pairs in @shoes {
+    found = faults.of_shoe(catalog, shoe)
+    if found.is_empty() { continue }
+    failed.push(FailedShoe { shoe, pairs, faults: found })
+    affected_pairs += pairs
+  }
+
+  Verdict { ordered_pairs: @total, affected_pairs, failed }
+}

@@ -1,0 +1,38 @@
+import ./sheets { BadInput }
+
+const header = "style,factory,scale,size,width,pairs\n"
+
+fn read_text(text: Str) -> Order { read(Sheet { name: "order.csv", text }) }
+
+fn refusal(text: Str) -> Text {
+  _ = read_text(text) catch BadInput(e) { return "{e.line}: {e.message}" }
+  "accepted"
+}
+
+test "an order is read as a spreadsheet saves it" {
+  order = read_text(
+    "\u{feff}Pairs, Style,factory,scale,size,width,note\r\n"
+      + "10,boot, Porto ,EU,42 2/3,D,\"rush, please\"\r\n,,,,,,\r\n\r\n5,boot,Porto,EU,42 2/3,D,"
+  )
+
+  shoe = Shoe { style: "boot", factory: "Porto", scale: "EU", size: "42 2/3", width: "D" }
+  expect order.shoes == Map.of_pairs([(shoe, 15)])
+}
+
+test "a file needs its columns even if it has no rows" {
+  expect refusal(header) == "accepted"
+  expect refusal("") == "1: there's no column style"
+  expect refusal("style,factory,scale,size,width,qty\n") == "1: there's no column pairs"
+}
+
+test "a bad row is refused with its line" {
+  expect refusal(header + "\nboot,Porto,US,9,D,-1") == "3: pairs: must be at least 0"
+  expect refusal(header + "boot,Porto,US,9,D,1.5") == "2: pairs: must be a whole number"
+  expect refusal(header + "boot,Porto,US,9,D,") == "2: pairs: is empty, but must be a whole number"
+  expect refusal(header + "boot,Porto,US, ,D,1") == "2: size: can't be blank"
+  expect refusal(header + "boot\u{1b},Porto,US,9,D,1") == "2: style: can't hold a control character"
+  expect refusal(header + "boot,Porto,US,9,5,D,1")
+    == "2: a row has a different number of cells than the header"
+  expect refusal(header + "boot,Porto,US,9,D,9223372036854775807\n".repeat(2))
+    == "3: the order has too many pairs to count"
+}

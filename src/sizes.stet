@@ -9,6 +9,8 @@ pub data Scale {
   labels: List<Text>,  // from the smallest size to the largest
 }
 
+pub fn Scale.name_of(self, size: Rank) -> Text { "{@name} {@labels[size]}" }
+
 // What a conversion table is asked: which size of `to_scale` is this one?
 pub data Lookup { from_scale: Text, from_size: Rank, to_scale: Text }
 

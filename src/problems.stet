@@ -1,0 +1,121 @@
+// Puts a fault into words.
+import ./catalog { Catalog, Shoe, Style }
+import ./faults { Fault, Joint }
+import ./fits { Measure }
+import ./parts { Millimeters }
+import ./sizes { Scale }
+
+// Problems that start at the same size are reported in this order.
+pub table Kind    | title: Str {
+  unknown_style   | "unknown style"
+  unknown_size    | "unknown size"
+  unknown_width   | "unknown width"
+  unconverted     | "size not converted"
+  missing_part    | "missing part"
+  several_parts   | "more than one part"
+  misfit          | "parts don't fit"
+  unmeasured      | "fit can't be tested"
+  unknown_factory | "unknown factory"
+  missing_tooling | "missing tooling"
+}
+
+// Neighboring sizes with the same kind and subject are one failure, even if their details differ.
+pub data Problem {
+  kind: Kind,
+  subject: Text? = none,  // the position or the fit
+  detail: Text,
+}
+
+// The fault has to be one that was found for this shoe in this catalog.
+pub fn describe(catalog: Catalog, shoe: Shoe, fault: Fault) -> Problem {
+  match fault {
+    :unknown_style => Problem { kind: :unknown_style, detail: "{shoe.style} isn't in styles.csv" }
+    :unknown_factory => Problem {
+      kind: :unknown_factory,
+      detail: "{shoe.factory} isn't in factories.csv",
+    }
+    :unknown_size => Problem {
+      kind: :unknown_size,
+      detail: "{shoe.scale} {shoe.size} isn't in sizes.csv",
+    }
+    :unknown_width => {
+      widths = catalog.styles[shoe.style].widths.join(", ")
+      Problem { kind: :unknown_width, detail: "{shoe.style} is only made in {widths}" }
+    }
+    :no_conversion => {
+      scale = scale_of(catalog, shoe)
+      Problem { kind: :unconverted, detail: "conversions.csv gives no {scale.name} size" }
+    }
+    :conflicting_conversions(candidates) => {
+      names = candidates.map(size => scale_of(catalog, shoe).name_of(size)).join(" and ")
+      Problem { kind: :unconverted, detail: "conversions.csv gives {names}" }
+    }
+    :no_part(position) => Problem {
+      kind: :missing_part,
+      subject: position,
+      detail: "the parts list names none",
+    }
+    :unknown_part(position, part) => Problem {
+      kind: :missing_part,
+      subject: position,
+      detail: "{part} isn't in parts.csv",
+    }
+    :several_parts(position, names) => {
+      detail = "the parts list names {names.join(" and ")}"
+      Problem { kind: :several_parts, subject: position, detail }
+    }
+    :unmeasured(joint) => unmeasured(catalog, catalog.styles[shoe.style], joint)
+    :gap_too_small(joint, gap) | :gap_too_large(joint, gap) =>
+      misfit(catalog, catalog.styles[shoe.style], joint, gap)
+    :missing_tools(position, part, tools) => {
+      detail = "{shoe.factory} lacks {tools.join(" and ")}"
+      Problem {
+        kind: :missing_tooling,
+        subject: position,
+        detail: if tools == [part] { detail } else { "{detail}, for {part}" },
+      }
+    }
+  }
+}
+
+fn scale_of(catalog: Catalog, shoe: Shoe) -> read Scale {
+  catalog.scales[catalog.styles[shoe.style].scale]
+}
+
+// One of the two parts of a joint, and what the fit measures on it.
+data Side { part: Text, measure: Measure }
+
+fn sides_of(style: Style, joint: Joint) -> List<Side> {
+  fit = style.fits[joint.fit]
+  [
+    Side { part: joint.first_part, measure: fit.first },
+    Side { part: joint.second_part, measure: fit.second },
+  ]
+}
+
+fn unmeasured(catalog: Catalog, style: Style, joint: Joint) -> Problem {
+  lacking = sides_of(style, joint)
+    .filter(side => not catalog.parts[side.part].dimensions.has(side.measure.dimension))
+    .map(side => "{side.part} has no {side.measure.dimension}")
+  Problem { kind: :unmeasured, subject: joint.fit, detail: lacking.join(", and ") }
+}
+
+fn misfit(catalog: Catalog, style: Style, joint: Joint, gap: Millimeters) -> Problem {
+  measured = sides_of(style, joint).map(side => {
+    length = catalog.parts[side.part].dimensions[side.measure.dimension]
+    "{side.part} {side.measure.dimension} {number(length)}"
+  })
+
+  fit = style.fits[joint.fit]
+  allowed = match (fit.min, fit.max) {
+    (some(least), some(most)) => "{number(least)} to {number(most)}"
+    (some(least), none) => "at least {number(least)}"
+    (none, some(most)) => "at most {number(most)}"
+    (none, none) => panic("a fit with no limits can't fail")
+  }
+
+  detail = "{measured.join(" - ")} = {number(gap)} mm, but must be {allowed}"
+  Problem { kind: :misfit, subject: joint.fit, detail }
+}
+
+fn number(length: Millimeters) -> Text { length.text().without_trailing_zeros() }

@@ -2,6 +2,7 @@
 import ./catalog { Catalog, Shoe, Style }
 import ./faults { Fault, Joint }
 import ./fits { Measure }
+import ./molds
 import ./parts { Millimeters }
 import ./sizes { Scale }
 
@@ -13,6 +14,7 @@ pub table Kind    | title: Str {
   unconverted     | "size not converted"
   missing_part    | "missing part"
   several_parts   | "more than one part"
+  shared_mold     | "shared mold mismatch"
   misfit          | "parts don't fit"
   unmeasured      | "fit can't be tested"
   unknown_factory | "unknown factory"
@@ -115,7 +117,25 @@ fn misfit(catalog: Catalog, style: Style, joint: Joint, gap: Millimeters) -> Pro
   }
 
   detail = "{measured.join(" - ")} = {number(gap)} mm, but must be {allowed}"
-  Problem { kind: :misfit, subject: joint.fit, detail }
+  shared = shared_molds(catalog, style, joint)
+  Problem {
+    kind: if shared.is_empty() { :misfit } else { :shared_mold },
+    subject: joint.fit,
+    detail: ([detail] + shared).join("; "),
+  }
+}
+
+fn shared_molds(catalog: Catalog, style: Style, joint: Joint) -> List<Text> {
+  var notes = List<Text>()
+  for side in sides_of(style, joint) {
+    position = style.positions[side.measure.position]
+    sharing = molds.sharing(catalog, style, position, side.part) else continue
+    notes.push_unique(
+      "{sharing.mold} serves {sharing.sizes.join(", ")} in {sharing.widths.join(", ")}"
+    )
+  }
+
+  notes
 }
 
 fn number(length: Millimeters) -> Text { length.text().without_trailing_zeros() }

@@ -59,3 +59,32 @@ test "missing tools name their part, unless the tool is the part" {
     "missing_tooling [outsole] Leon lacks MOLD-10, for SOLE-10",
   ]
 }
+
+test "a shared mold is blamed in the size that it doesn't fit" {
+  expect problems_of(trail("9")) == []
+  expect problems_of(trail("9.5")) == [
+    "shared_mold [last in outsole] SOLE-9 cavity_length 279.5 - LAST-9.5-D length 280.6 = -1.1 mm, "
+      + "but must be 0 to 6; MOLD-9 serves US 9 to 9.5 in D, 2E",
+  ]
+}
+
+// The problems of a size 8 with a shank that's too short, whose mold these other rows may use.
+fn with_short_shank(rows: Str) -> List<Text> {
+  problems_of(trail("8"), [
+    ("parts.csv", "K1,MOLD-K,\nK2,MOLD-K,"),
+    ("factories.csv", "Porto,MOLD-K"),
+    ("dimensions.csv", "K1,length,68"),
+    ("fits.csv", "Trail,reach,last,length,shank,length,,150"),
+    ("parts_lists.csv", "Trail,shank,8,8,D,K1\n{rows}"),
+  ])
+}
+
+test "a mold is shared if any of its parts serves another size or width" {
+  sum = "[reach] LAST-8-D length 268 - K1 length 68 = 200 mm, but must be at most 150"
+  expect with_short_shank("") == ["misfit {sum}"]
+  expect with_short_shank("Trail,shank,8,8,D,K1") == ["misfit {sum}"]
+  expect with_short_shank("Trail,shank,8,8,2E,K1")
+    == ["shared_mold {sum}; MOLD-K serves US 8 in D, 2E"]
+  expect with_short_shank("Trail,shank,9,9,D,K2")
+    == ["shared_mold {sum}; MOLD-K serves US 8, US 9 in D"]
+}

@@ -11,6 +11,15 @@ pub data Scale {
 
 pub fn Scale.name_of(self, size: Rank) -> Text { "{@name} {@labels[size]}" }
 
+pub fn Scale.span(self, first: Rank, last: Rank) -> Text {
+  span_name(@name, @labels[first], @labels[last])
+}
+
+// This spells out "to", since a label may have a dash of its own.
+pub fn span_name(scale: Str, first: Str, last: Str) -> Text {
+  if first == last { "{scale} {first}" } else { "{scale} {first} to {last}" }
+}
+
 // What a conversion table is asked: which size of `to_scale` is this one?
 pub data Lookup { from_scale: Text, from_size: Rank, to_scale: Text }
 

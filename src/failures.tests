@@ -1,0 +1,57 @@
+import ./example
+import ./order_file
+import ./sheets { Sheet }
+
+fn failures_of(lines: [Str], additions: [(Str, Str)] = []) -> List<Failure> {
+  catalog = example.catalog_with(additions)
+  text = "style,factory,scale,size,width,pairs\n{lines.join("\n")}"
+  of(catalog, order_file.read(Sheet { name: "order.csv", text }).check(catalog).failed)
+}
+
+fn summary(lines: [Str]) -> List<Text> {
+  failures_of(lines)
+    .map(f => "{f.width} {f.scale} {f.first_size}-{f.last_size} {f.kind.name} {f.pairs}")
+}
+
+test "neighboring sizes join in the order of their scale, and not of the order or the alphabet" {
+  expect summary(["Clog,Porto,US,10,D,1", "Clog,Porto,US,9,D,20", "Clog,Porto,US,9.5,D,300"])
+    == ["D US 9-10 unknown_style 321"]
+}
+
+test "a size that wasn't ordered ends a range" {
+  expect summary(["Clog,Porto,US,10,D,1", "Clog,Porto,US,9,D,20", "Clog,Porto,US,9.5,D,0"])
+    == ["D US 9-9 unknown_style 20", "D US 10-10 unknown_style 1"]
+}
+
+test "widths and scales never share a range" {
+  expect summary(["Clog,Porto,US,8,D,1", "Clog,Porto,US,8.5,2E,2", "Clog,Porto,EU,42,D,4"])
+    == ["2E US 8.5-8.5 unknown_style 2", "D EU 42-42 unknown_style 4", "D US 8-8 unknown_style 1"]
+}
+
+test "sizes that are in no scale stand alone, after the others" {
+  expect summary(["Clog,Porto,US,7,D,1", "Clog,Porto,US,6,D,2", "Clog,Porto,US,8,D,4"])
+    == ["D US 8-8 unknown_style 4", "D US 6-6 unknown_style 2", "D US 7-7 unknown_style 1"]
+}
+
+test "a range lists each different detail, with the sizes that it was converted to" {
+  found = failures_of(
+    ["Trail,Hue,EU,41,D,1", "Trail,Hue,EU,42,D,2", "Trail,Hue,EU,42.5,D,4"],
+    [("factories.csv", "Hue,")],
+  )
+  outsole = found.first_where(f => f.subject == "outsole") else panic("Hue has no molds")
+  expect (outsole.first_size, outsole.last_size, outsole.pairs) == ("41", "42.5", 7)
+  expect outsole.details == [
+    Detail {
+      first_size: "41",
+      last_size: "42",
+      built_sizes: ["US 8", "US 8.5"],
+      text: "Hue lacks MOLD-8, for SOLE-8",
+    },
+    Detail {
+      first_size: "42.5",
+      last_size: "42.5",
+      built_sizes: ["US 9"],
+      text: "Hue lacks MOLD-9, for SOLE-9",
+    },
+  ]
+}

@@ -7,20 +7,23 @@ import ./catalog_files
 import ./expansion
 import ./order_file
 import ./orders { Order }
+import ./report
 import ./sheets { BadInput, Sheet }
 
 // Checks that every ordered size and width of a shoe can be built.
 data Options { command: Command }
 
 type Command =
+  | check(catalog: cli.File, order: cli.File)   // report the pairs that can't be built, and why
   | expand(catalog: cli.File, order: cli.File)  // list the parts of each ordered shoe, as CSV
 
 Options is cli.Cli { command as "COMMAND" }
 
-table Exit    | code: u8 {
-  success     | 0
-  bad_input   | 2
-  output_lost | 3
+table Exit       | code: u8 {
+  success        | 0
+  pairs_affected | 1
+  bad_input      | 2
+  output_lost    | 3
 }
 
 fn read_inputs(catalog_folder: cli.File, order: cli.File) -> (Catalog, Order) {
@@ -34,6 +37,11 @@ fn read_inputs(catalog_folder: cli.File, order: cli.File) -> (Catalog, Order) {
 // Returns what to print, and how to exit once it's printed.
 fn run(command: Command) -> (Text, Exit) {
   match command {
+    :check(catalog_folder, order_path) => {
+      (catalog, order) = read_inputs(catalog_folder, order_path)
+      found = report.of(catalog, order)
+      (found.as_text(), if found.affected_pairs == 0 { :success } else { :pairs_affected })
+    }
     :expand(catalog_folder, order_path) => {
       (catalog, order) = read_inputs(catalog_folder, order_path)
       (expansion.as_csv(catalog, order), :success)

@@ -1,12 +1,13 @@
 // These tests run the real main on a simulated machine that holds the example's files.
 import server/scenarios { CommandResult, read_file, run_command, write_file }
+import ./example
 
-const example_catalog = embed "../example/catalog/"
 const example_order: [u8] = embed "../example/order.csv"
+const example_report: [u8] = embed "../example/report.txt"
 
 fn with_example(scene: fn()) {
   scenarios.run(main, autostart: false, files: [("catalog/notes.txt", "")], () => {
-    for (name, bytes) in example_catalog { write_file("catalog/{name}", bytes) }
+    for (name, bytes) in example.catalog_files_by_name { write_file("catalog/{name}", bytes) }
     write_file("order.csv", example_order)
     scene()
   })
@@ -18,6 +19,25 @@ fn write_order(lines: [Str]) {
 
 fn add_line(file: Str, line: Str) {
   write_file(file, "{read_file(file) else panic("the example has that file")}{line}\n")
+}
+
+test "check reports the example's failures, and exits with 1" with scenarios {
+  with_example(() => {
+    expect run_command("check catalog order.csv")
+      == CommandResult { exit_code: 1, stdout: example_report.utf8_lossy() }
+  })
+}
+
+test "an order that can be built exits with 0, even an empty one" with scenarios {
+  with_example(() => {
+    write_order(["Trail,Leon,US,8,D,1"])
+    expect run_command("check catalog order.csv")
+      == CommandResult { stdout: "Affected: 0 of 1 pair\n" }
+
+    write_order([])
+    expect run_command("check catalog order.csv")
+      == CommandResult { stdout: "Affected: 0 of 0 pairs\n" }
+  })
 }
 
 test "expand lists each position of each ordered shoe" with scenarios {

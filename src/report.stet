@@ -1,0 +1,57 @@
+// The outcome of a check, as it's printed.
+import ./catalog { Catalog }
+import ./failures { Detail, Failure }
+import ./orders { Order, Pairs }
+import ./sizes { span_name }
+
+pub data Report { ordered_pairs: Pairs, affected_pairs: Pairs, failures: List<Failure> }
+
+// The total comes from the shoes, and never from adding up failures, which can overlap.
+pub fn of(catalog: Catalog, order: Order) -> Report {
+  claim result.ordered_pairs == order.total
+  claim result.affected_pairs == order.check(catalog).affected_pairs
+
+  verdict = order.check(catalog)
+  Report {
+    ordered_pairs: verdict.ordered_pairs,
+    affected_pairs: verdict.affected_pairs,
+    failures: failures.of(catalog, verdict.failed),
+  }
+}
+
+pub fn Report.as_text(self) -> Text {
+  var text = ""
+  for group in @failures.chunks_by(heading) {
+    text.add("{heading(group[0])}\n")
+    for failure in group {
+      text.add("  {headline(failure)}\n")
+      for detail in failure.details { text.add("      {detail_line(failure, detail)}\n") }
+    }
+
+    text.add("\n")
+  }
+
+  text + "Affected: {@affected_pairs.with_commas()} of {@ordered_pairs.with_noun("pair")}\n"
+}
+
+fn heading(failure: Failure) -> Text {
+  "{failure.style} at {failure.factory}, width {failure.width}"
+}
+
+fn headline(failure: Failure) -> Text {
+  span = span_name(failure.scale, failure.first_size, failure.last_size)
+  subject = if failure.subject is some(name) { " ({name})" } else { "" }
+  "{span}, {failure.pairs.with_noun("pair")}: {failure.kind.title}{subject}"
+}
+
+// A detail only names its sizes if that adds something to the headline.
+fn detail_line(failure: Failure, detail: Detail) -> Text {
+  span = span_name(failure.scale, detail.first_size, detail.last_size)
+  if not detail.built_sizes.is_empty() {
+    "{span}, built as {detail.built_sizes.join(", ")}: {detail.text}"
+  } else if failure.details.size > 1 {
+    "{span}: {detail.text}"
+  } else {
+    detail.text
+  }
+}

@@ -2,7 +2,7 @@
 import ./catalog { Catalog, Shoe }
 import ./faults
 import ./orders { FailedShoe, Pairs }
-import ./problems { Kind }
+import ./problems { Kind, Problem }
 import ./ranges { Range }
 import ./sizes { Rank }
 
@@ -26,6 +26,7 @@ pub data Detail {
   last_size: Text,
   built_sizes: List<Text>,  // what these sizes convert to, if they were converted
   text: Text,
+  notes: List<Text> = [],
 }
 
 // What the sizes of one range have in common.
@@ -40,7 +41,7 @@ data Topic {
 }
 
 // A topic in one size. A shoe has at most one fault for each kind and subject.
-data Hit { pairs: Pairs, built_size: Text?, detail: Text }
+data Hit { pairs: Pairs, built_size: Text?, problem: Problem }
 
 // The result is sorted, so it doesn't depend on the order of the lines that were ordered.
 pub fn of(catalog: Catalog, failed: [FailedShoe]) -> List<Failure> {
@@ -92,7 +93,7 @@ fn hits_by_topic(catalog: Catalog, failed: [FailedShoe]) -> Map<Topic, Map<Rank,
       }
 
       edit hits = by_topic.get_or_insert(topic, Map())
-      hits[rank else 0] = Hit { pairs: each.pairs, built_size, detail: problem.detail }
+      hits[rank else 0] = Hit { pairs: each.pairs, built_size, problem }
     }
   }
 
@@ -110,12 +111,13 @@ fn failure(topic: Topic, labels: [Text], hits: Map<Rank, Hit>, range: Range) -> 
   var details = List<Detail>()
   for size in range.first..=range.last {
     hit = hits[size]
-    if details.last()?.text != hit.detail {
+    if details.last()?.text != hit.problem.detail {
       details.push(Detail {
         first_size: labels[size],
         last_size: labels[size],
         built_sizes: [],
-        text: hit.detail,
+        text: hit.problem.detail,
+        notes: hit.problem.notes,
       })
     }
 

@@ -26,6 +26,7 @@ pub data Problem {
   kind: Kind,
   subject: Text? = none,  // the position or the fit
   detail: Text,
+  notes: List<Text> = [],  // background to the detail, such as what a shared mold serves
 }
 
 // The fault has to be one that was found for this shoe in this catalog.
@@ -121,7 +122,8 @@ fn misfit(catalog: Catalog, style: Style, joint: Joint, gap: Millimeters) -> Pro
   Problem {
     kind: if shared.is_empty() { :misfit } else { :shared_mold },
     subject: joint.fit,
-    detail: ([detail] + shared).join("; "),
+    detail,
+    notes: shared,
   }
 }
 

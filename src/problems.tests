@@ -8,7 +8,7 @@ fn problems_of(shoe: Shoe, additions: [(Str, Str)] = []) -> List<Text> {
   catalog = example.catalog_with(additions)
   faults.of_shoe(catalog, shoe).map(fault => {
     problem = describe(catalog, shoe, fault)
-    "{problem.kind.name} [{problem.subject else ""}] {problem.detail}"
+    "{problem.kind.name} [{problem.subject else ""}] {([problem.detail] + problem.notes).join("; ")}"
   })
 }
 

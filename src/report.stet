@@ -25,7 +25,10 @@ pub fn Report.as_text(self) -> Text {
     text.add("{heading(group[0])}\n")
     for failure in group {
       text.add("  {headline(failure)}\n")
-      for detail in failure.details { text.add("      {detail_line(failure, detail)}\n") }
+      for detail in failure.details {
+        text.add("      {detail_line(failure, detail)}\n")
+        for note in detail.notes { text.add("        {note}\n") }
+      }
     }
 
     text.add("\n")

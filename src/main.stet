@@ -14,10 +14,16 @@ import ./sheets { BadInput, Sheet }
 data Options { command: Command }
 
 type Command =
-  | check(catalog: cli.File, order: cli.File)   // report the pairs that can't be built, and why
+  // report the pairs that can't be built, and why
+  | check(catalog: cli.File, order: cli.File, CheckOptions)
   | expand(catalog: cli.File, order: cli.File)  // list the parts of each ordered shoe, as CSV
 
+data CheckOptions {
+  json: Bool,  // print the report as JSON
+}
+
 Options is cli.Cli { command as "COMMAND" }
+CheckOptions is cli.Cli
 
 table Exit       | code: u8 {
   success        | 0
@@ -37,10 +43,11 @@ fn read_inputs(catalog_folder: cli.File, order: cli.File) -> (Catalog, Order) {
 // Returns what to print, and how to exit once it's printed.
 fn run(command: Command) -> (Text, Exit) {
   match command {
-    :check(catalog_folder, order_path) => {
+    :check(catalog_folder, order_path, options) => {
       (catalog, order) = read_inputs(catalog_folder, order_path)
       found = report.of(catalog, order)
-      (found.as_text(), if found.affected_pairs == 0 { :success } else { :pairs_affected })
+      output = if options.json { found.as_json() } else { found.as_text() }
+      (output, if found.affected_pairs == 0 { :success } else { :pairs_affected })
     }
     :expand(catalog_folder, order_path) => {
       (catalog, order) = read_inputs(catalog_folder, order_path)

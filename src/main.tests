@@ -40,6 +40,21 @@ test "an order that can be built exits with 0, even an empty one" with scenarios
   })
 }
 
+test "check can print its report as JSON" with scenarios {
+  with_example(() => {
+    write_order(["Trail,Porto,EU,44,2E,12", "Trail,Porto,US,8,D,30"])
+    expect run_command("check catalog order.csv --json") == CommandResult {
+      exit_code: 1,
+      stdout: `{"ordered_pairs":42,"affected_pairs":12,"failures":[{"style":"Trail",`
+        + `"factory":"Porto","width":"2E","scale":"EU","first_size":"44","last_size":"44",`
+        + `"pairs":12,"kind":"missing_part","subject":"insole","details":[{"first_size":"44",`
+        + `"last_size":"44","built_sizes":["US 10"],"text":"the parts list names none",`
+        + `"notes":[]}]}]}`
+        + "\n",
+    }
+  })
+}
+
 test "expand lists each position of each ordered shoe" with scenarios {
   with_example(() => {
     add_line("catalog/parts_lists.csv", "Trail,outsole,10,10,2E,SOLE-9\nTrail,shank,9,9,D,NEW")

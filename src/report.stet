@@ -1,10 +1,12 @@
 // The outcome of a check, as it's printed.
+import json { Json }
 import ./catalog { Catalog }
 import ./failures { Detail, Failure }
 import ./orders { Order, Pairs }
 import ./sizes { span_name }
 
 pub data Report { ordered_pairs: Pairs, affected_pairs: Pairs, failures: List<Failure> }
+Report is Json
 
 // The total comes from the shoes, and never from adding up failures, which can overlap.
 pub fn of(catalog: Catalog, order: Order) -> Report {
@@ -18,6 +20,8 @@ pub fn of(catalog: Catalog, order: Order) -> Report {
     failures: failures.of(catalog, verdict.failed),
   }
 }
+
+pub fn Report.as_json(self) -> Text { json.encode(self) + "\n" }
 
 pub fn Report.as_text(self) -> Text {
   var text = ""

@@ -116,6 +116,8 @@ fn add_row(edit catalog: Catalog, line: PartsListLine) {
   }
 
   row = Row { first, last, widths, part: line.part }
+
+  // allow(slow-guard): a style has only a handful of fits to test again
   catalog.styles[line.style].positions[line.position].rows.push(row)
 }
 
@@ -141,6 +143,7 @@ fn add_fit(edit catalog: Catalog, line: FitLine) {
     fail Mistake { message: "min_mm is more than max_mm" }
   }
 
+  // allow(slow-guard): a style has only a handful of fits to test again
   catalog.styles[line.style].fits[line.fit] = Fit {
     name: line.fit,
     first: Measure { position: line.first_position, dimension: line.first_dimension },

@@ -21,3 +21,22 @@ SPEC.md is a brief, so these were decided without the owner.
 5. A shoe that can be built is never reported.
 6. A pair with several faults counts once in the total of affected pairs, and no pair is lost.
 7. A reported range holds only sizes that have the fault, and its pairs are those of its sizes.
+
+## Other rules
+- An order's unknown style, factory, scale, size or width is a failure with its pairs, and not an
+  input error. So is a listed part that isn't in parts.csv.
+- Any other name that one catalog file takes from another has to exist there. A scale, style, part,
+  dimension or fit that's defined twice is an input error. Only the first input error is shown.
+- Repeated conversions or overlapping parts list rows are fine if they agree. If they don't, the
+  ordered sizes that they touch fail.
+- Order lines for the same shoe add up, and a line of 0 pairs isn't checked.
+- A shoe whose style, size or width can't be resolved has only that fault.
+- Fits and tools aren't tested for a position that doesn't have exactly one actual part, so mending
+  that position may bring other faults to light.
+- A range is in the scale of the order, and is for one style, factory and width. A size that wasn't
+  ordered ends it, as one that passed does.
+- Names match exactly, including their case, apart from spaces around them. Column names may be in
+  any case and order, and other columns are ignored. Files are UTF-8, with commas between cells.
+- A line of `expand` has the status `ok`, `not_used` (an optional position with no part),
+  `missing_part` or `several_parts`. A shoe whose style, size or width can't be resolved gets one
+  line, `unresolved`. A cell that a spreadsheet would run as a formula gets a `'` before it.

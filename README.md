@@ -1,4 +1,64 @@
 # Shoe Parts Across Sizes
 
-Expands a shoe's parts list over every ordered size and width, and finds missing parts, mismatched
-shared molds and factories that lack the right tooling. SPEC.md has the brief.
+`shoeparts` expands a shoe's parts list over every ordered size and width. It finds missing parts,
+mismatched shared molds and factories that lack the right tooling, and reports them as size ranges
+with the number of pairs affected.
+
+    stet build                                             # writes tmp/main
+    tmp/main check example/catalog example/order.csv       # what can't be built, and why
+    tmp/main check example/catalog example/order.csv --json
+    tmp/main expand example/catalog example/order.csv      # each shoe's parts, as CSV
+
+Here is part of [the example's report](example/report.txt):
+
+    Trail at Porto, width 2E
+      US 9.5 to 10.5, 132 pairs: missing part (insole)
+          the parts list names none
+      US 9.5, 60 pairs: shared mold mismatch (last in outsole)
+          SOLE-9 cavity_length 279.5 - LAST-9.5-2E length 280.6 = -1.1 mm, but must be 0 to 6
+            MOLD-9 serves US 9 to 9.5 in D, 2E
+
+    Affected: 872 of 1,822 pairs
+
+Failures can overlap, as those two do, but the total counts each pair once. `check` exits with 0 if
+every pair can be built, and 1 if not. `expand` only looks parts up: it tests no fits or tools, and
+exits with 0 whatever it finds. Both exit with 2 for input that they can't use, and 3 if their
+output was lost.
+
+## The input
+The order is one CSV file, with the columns `style`, `factory`, `scale`, `size`, `width` and
+`pairs`. The catalog is a folder of eight, as in [example/catalog](example/catalog). Each needs its
+header, even if it has no rows. A list in a cell is written `D;2E`.
+
+| File | Columns | A row says |
+|-|-|-|
+| sizes.csv | `scale`, `sizes` | A scale's sizes, as a list from smallest to largest. They're labels, so `13K` and `42 2/3` work, and `9.0` isn't `9`. |
+| conversions.csv | `from_scale`, `from_size`, `to_scale`, `to_size` | What an ordered size is in a style's scale. It's only read in that direction, and never chained. |
+| styles.csv | `style`, `scale`, `widths`, `required`, `optional` | The scale that a style is built in, its widths, and its required and optional positions. |
+| parts_lists.csv | `style`, `position`, `first_size`, `last_size`, `widths`, `part` | The part for a range of sizes, in a list of widths, or `*` for all the style's. |
+| parts.csv | `part`, `mold`, `other_tools` | That a part exists, and the mold and other tools that it needs, if any. A last, the form that a shoe is assembled on, is a part that needs itself as a tool. |
+| dimensions.csv | `part`, `dimension`, `mm` | One measurement, to at most three decimal places. |
+| fits.csv | `style`, `fit`, `first_position`, `first_dimension`, `second_position`, `second_dimension`, `min_mm`, `max_mm` | That the first dimension less the second has to be from `min_mm` to `max_mm`, inclusive. One limit may be blank. |
+| factories.csv | `factory`, `tools` | Molds and other tools that a factory has. Its rows add up. |
+
+A fit that fails is a *shared mold mismatch* if either part's mold serves more than one size or
+width in that position of the style. NOTES.md has the finer rules.
+
+## What's proved, and what's tested
+These are proved for every catalog and order, once they've been read from their files:
+- A shoe has no faults exactly when all of this holds (src/buildable.stet spells it out):
+  - Its style is made in its width, and its size is in the style's scale or the tables convert it
+    to just one size there.
+  - Each required position has exactly one part, each optional one has at most one, and those parts
+    exist.
+  - Each fit between those parts can be measured, and is within its limits.
+  - Its factory is known, and has each part's mold and other tools.
+- The total of affected pairs is the sum of the pairs of the shoes that have faults, each counted
+  once. It's never more than the pairs ordered.
+- Given the affected pairs in each size, every affected size goes into exactly one range, a range
+  holds no other size, and its pairs are the sum of its sizes'.
+
+The rest is only tested: reading the files, naming each fault, telling shared molds from other
+misfits, sorting faults by kind and size before they're joined into ranges, the printed text and
+JSON, the exit codes and `expand`. The tests compare the ranges and totals with a plain model's on
+random catalogs, and run the built program on an order of 120,000 lines.

@@ -40,14 +40,20 @@ fn read_inputs(catalog_folder: cli.File, order: cli.File) -> (Catalog, Order) {
   )
 }
 
+fn check(catalog: Catalog, order: Order, options: CheckOptions) -> (Text, Exit) {
+  claim result.1 == if order.can_be_built(catalog) { :success } else { :pairs_affected }
+
+  found = report.of(catalog, order)
+  output = if options.json { found.as_json() } else { found.as_text() }
+  (output, if found.affected_pairs == 0 { :success } else { :pairs_affected })
+}
+
 // Returns what to print, and how to exit once it's printed.
 fn run(command: Command) -> (Text, Exit) {
   match command {
     :check(catalog_folder, order_path, options) => {
       (catalog, order) = read_inputs(catalog_folder, order_path)
-      found = report.of(catalog, order)
-      output = if options.json { found.as_json() } else { found.as_text() }
-      (output, if found.affected_pairs == 0 { :success } else { :pairs_affected })
+      check(catalog, order, options)
     }
     :expand(catalog_folder, order_path) => {
       (catalog, order) = read_inputs(catalog_folder, order_path)
@@ -60,7 +66,17 @@ fn complain(exit: Exit, message: Str) -> u8 {
   io.report(exit.code, "shoeparts: {system.unquoted_line(message)}")
 }
 
+spec fn is_check_asked() -> Bool {
+  any cli.read<Options>(_, _, _, _, _) returned options { options.command is :check(_, _, _) }
+}
+
 fn main() -> u8 {
+  // A script that runs `check` can trust a 0 or a 1, for the catalog and the order that were read.
+  claim if result <= 1 {
+    not is_check_asked()
+      or any read_inputs(_, _) returned inputs { (result == 0) == inputs.1.can_be_built(inputs.0) }
+  }
+
   options = cli.read<Options>("shoeparts") catch e { return cli.report(e) }
   (output, exit) = run(options.command) catch failure {
     return match failure {

@@ -8,6 +8,7 @@ pub type Pairs = Int where it >= 0
 // Lines for the same shoe are added together, so each pair belongs to exactly one entry.
 pub type Order { pub readonly shoes: Map<Shoe, Pairs> = Map(), pub readonly total: Pairs = 0 }
   claim @total == @shoes.values().sum()
+  claim every _, pairs in @shoes { pairs > 0 }
 
 pub data TooManyPairs {}
 
@@ -30,6 +31,10 @@ pub fn Order.add(edit self, shoe: Shoe, pairs: Pairs) {
   @shoes.get_or_insert(shoe, 0) += pairs
 }
 
+pub spec fn Order.can_be_built(self, catalog: Catalog) -> Bool {
+  every shoe, _ in @shoes { is_buildable(catalog, shoe) }
+}
+
 pub data FailedShoe { shoe: Shoe, pairs: Pairs, faults: List<Fault> }
 
 pub data Verdict { ordered_pairs: Pairs, affected_pairs: Pairs, failed: List<FailedShoe> }
@@ -42,6 +47,7 @@ pub fn Order.check(self, catalog: Catalog) -> Verdict {
 
   // However many faults there are, no more pairs are affected than were ordered.
   claim result.affected_pairs <= result.ordered_pairs
+  claim (result.affected_pairs == 0) == @can_be_built(catalog)
 
   // The shoes that are listed account for the total, and none of them could have been built.
   claim result.affected_pairs == result.failed.sum(each => each.pairs)

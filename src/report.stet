@@ -12,6 +12,7 @@ Report is Json
 pub fn of(catalog: Catalog, order: Order) -> Report {
   claim result.ordered_pairs == order.total
   claim result.affected_pairs == order.check(catalog).affected_pairs
+  claim (result.affected_pairs == 0) == order.can_be_built(catalog)
 
   verdict = order.check(catalog)
   Report {

@@ -80,14 +80,13 @@ data StyleLine is csv.Csv {
 fn add_style(edit catalog: Catalog, line: StyleLine) {
   if catalog.styles.has(line.style) { fail repeated("style", line.style) }
   if not catalog.scales.has(line.scale) { fail unknown("scale", line.scale, "sizes.csv") }
-  var positions =
-    Map.of(names_in(line.required), name => (name, Position { name, is_required: true }))
+  var positions = Map.of(names_in(line.required), name => (name, Position { is_required: true }))
   for name in names_in_optional(line.optional) {
     if positions.has(name) {
       fail Mistake { message: "{name} is both required and optional" }
     }
 
-    positions[name] = Position { name, is_required: false }
+    positions[name] = Position { is_required: false }
   }
 
   catalog.styles[line.style] = Style { scale: line.scale, widths: names_in(line.widths), positions }
@@ -145,7 +144,6 @@ fn add_fit(edit catalog: Catalog, line: FitLine) {
 
   // allow(slow-guard): a style has only a handful of fits to test again
   catalog.styles[line.style].fits[line.fit] = Fit {
-    name: line.fit,
     first: Measure { position: line.first_position, dimension: line.first_dimension },
     second: Measure { position: line.second_position, dimension: line.second_dimension },
     min: line.min_mm,

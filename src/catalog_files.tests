@@ -49,7 +49,6 @@ test "each file fills its part of the catalog" {
   expect boot.positions["sole"].rows == [Row { first: 0, last: 1, widths: ["M", "W"], part: "S" }]
   expect boot.positions["last"].rows == [Row { first: 2, last: 2, widths: ["W"], part: "unmade" }]
   expect boot.fits["seat"] == Fit {
-    name: "seat",
     first: Measure { position: "sole", dimension: "length" },
     second: Measure { position: "last", dimension: "bottom" },
     min: -0.5,

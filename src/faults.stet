@@ -44,26 +44,26 @@ pub fn place(catalog: Catalog, style: Style, shoe: Shoe) -> Placement {
   }
 }
 
-fn position_fault(catalog: Catalog, position: Position, fitting: Fitting) -> Fault? {
+fn position_fault(catalog: Catalog, name: Str, position: Position, fitting: Fitting) -> Fault? {
   claim (result is none) == buildable.is_filled(catalog, position, fitting)
 
   match position.resolve(fitting) {
-    :one(part) => if catalog.parts.has(part) { none } else { :unknown_part(position.name, part) }
-    :absent => if position.is_required { :no_part(position.name) } else { none }
-    :several(parts) => :several_parts(position.name, parts)
+    :one(part) => if catalog.parts.has(part) { none } else { :unknown_part(name, part) }
+    :absent => if position.is_required { :no_part(name) } else { none }
+    :several(parts) => :several_parts(name, parts)
   }
 }
 
 // A fit is only tested if both its positions have an actual part. If one has none, either that's
 // already a fault or the position is optional.
-fn fit_fault(catalog: Catalog, style: Style, fit: Fit, fitting: Fitting) -> Fault? {
+fn fit_fault(catalog: Catalog, style: Style, name: Str, fit: Fit, fitting: Fitting) -> Fault? {
   require style.positions.has(fit.first.position), style.positions.has(fit.second.position)
   claim (result is none) == buildable.is_met(catalog, style, fit, fitting)
 
   :one(first_part) = style.positions[fit.first.position].resolve(fitting) else return none
   :one(second_part) = style.positions[fit.second.position].resolve(fitting) else return none
   outcome = fit.try_on(try catalog.parts.get(first_part), try catalog.parts.get(second_part))
-  joint = Joint { fit: fit.name, first_part, second_part }
+  joint = Joint { fit: name, first_part, second_part }
   match outcome {
     :fits => none
     :unmeasured => :unmeasured(joint)
@@ -76,15 +76,16 @@ fn fit_fault(catalog: Catalog, style: Style, fit: Fit, fitting: Fitting) -> Faul
 fn tooling_fault(
   catalog: Catalog,
   tooling: Tooling,
+  name: Str,
   position: Position,
   fitting: Fitting,
 ) -> Fault? {
   claim (result is none) == buildable.is_tooled(catalog, tooling, position, fitting)
 
-  :one(name) = position.resolve(fitting) else return none
-  part = try catalog.parts.get(name)
+  :one(part_name) = position.resolve(fitting) else return none
+  part = try catalog.parts.get(part_name)
   tools = part.missing_tools(tooling)
-  if tools.is_empty() { none } else { :missing_tools(position.name, name, tools) }
+  if tools.is_empty() { none } else { :missing_tools(name, part_name, tools) }
 }
 
 pub fn of_shoe(catalog: Catalog, shoe: Shoe) -> List<Fault> {
@@ -97,11 +98,12 @@ pub fn of_shoe(catalog: Catalog, shoe: Shoe) -> List<Fault> {
   }
 
   of_positions =
-    style.positions.filter_map((_, position) => position_fault(catalog, position, fitting))
-  of_fits = style.fits.filter_map((_, fit) => fit_fault(catalog, style, fit, fitting))
+    style.positions.filter_map((name, position) => position_fault(catalog, name, position, fitting))
+  of_fits = style.fits.filter_map((name, fit) => fit_fault(catalog, style, name, fit, fitting))
   tooling =
     catalog.factories.get(shoe.factory) else return of_positions + of_fits + [:unknown_factory]
-  of_tooling =
-    style.positions.filter_map((_, position) => tooling_fault(catalog, tooling, position, fitting))
+  of_tooling = style.positions.filter_map(
+    (name, position) => tooling_fault(catalog, tooling, name, position, fitting)
+  )
   of_positions + of_fits + of_tooling
 }

@@ -5,7 +5,7 @@ import ./sizes { Scale }
 
 fn position(name: Str, is_required: Bool, rows: [(Rank, Rank, Str)]) -> (Text, Position) {
   listed = rows.map(((first, last, part)) => Row { first, last, widths: ["D"], part })
-  (name, Position { name, is_required, rows: listed })
+  (name, Position { is_required, rows: listed })
 }
 
 fn eu_to_us(size: Rank) -> Lookup { Lookup { from_scale: "EU", from_size: size, to_scale: "US" } }
@@ -14,7 +14,7 @@ fn on_last(position: Str) -> (Text, Fit) {
   name = "{position} on last"
   first = Measure { position, dimension: "length" }
   second = Measure { position: "last", dimension: "length" }
-  (name, Fit { name, first, second, min: 0, max: 8 })
+  (name, Fit { first, second, min: 0, max: 8 })
 }
 
 fn part(length: Length) -> Part { Part { dimensions: Map.of_pairs([("length", length)]) } }

@@ -5,7 +5,7 @@ import ./parts { Millimeters, Part }
 pub data Measure { position: Text, dimension: Text }
 
 // `first` less `second` has to be within the limits, which include their ends.
-pub data Fit { name: Text, first: Measure, second: Measure, min: Millimeters?, max: Millimeters? }
+pub data Fit { first: Measure, second: Measure, min: Millimeters?, max: Millimeters? }
 
 // A gap is the first measure less the second.
 pub type Outcome = fits | too_small(gap: Millimeters) | too_large(gap: Millimeters) | unmeasured

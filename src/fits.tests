@@ -2,7 +2,6 @@ import ./parts { Length }
 
 fn sole_on_last(min: Millimeters?, max: Millimeters?) -> Fit {
   Fit {
-    name: "sole on last",
     first: Measure { position: "sole", dimension: "cavity" },
     second: Measure { position: "last", dimension: "length" },
     min,

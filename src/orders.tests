@@ -7,7 +7,7 @@ import ./sizes { Scale }
 fn sample() -> Catalog {
   rows: List<Row> = [Row { first: 0, last: 0, widths: ["D"], part: "P" }]
   names: List<Text> = ["sole", "upper"]
-  positions = Map.of(names, name => (name, Position { name, is_required: true, rows }))
+  positions = Map.of(names, name => (name, Position { is_required: true, rows }))
   Catalog {
     scales: Map.of_pairs([("US", Scale { name: "US", labels: ["8", "9"] })]),
     styles: Map.of_pairs([("boot", Style { scale: "US", widths: ["D"], positions })]),

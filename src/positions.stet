@@ -8,7 +8,7 @@ pub data Fitting { size: Rank, width: Text }
 pub data Row { first: Rank, last: Rank, widths: List<Text>, part: Text }
 
 // A place in the shoe that a part fills, such as the outsole.
-pub data Position { name: Text, is_required: Bool, rows: List<Row> = [] }
+pub data Position { is_required: Bool, rows: List<Row> = [] }
 
 pub type Resolution = one(Text) | absent | several(List<Text>)
 

@@ -1,6 +1,5 @@
 fn insole() -> Position {
   Position {
-    name: "insole",
     is_required: true,
     rows: [
       Row { first: 0, last: 2, widths: ["D", "2E"], part: "small" },

@@ -1,4 +1,5 @@
 // Finds every reason why one shoe can't be built.
+import ./blame
 import ./buildable
 import ./catalog { Catalog, Shoe, Style }
 import ./fits { Fit }
@@ -33,6 +34,8 @@ pub fn place(catalog: Catalog, style: Style, shoe: Shoe) -> Placement {
       == buildable.is_built_as(catalog, style, shoe, fitting)
   }
 
+  claim if result is :unplaced(fault) { blame.is_placement_fault(catalog, style, shoe, fault) }
+
   scale = catalog.scales.get(shoe.scale) else return :unplaced(:unknown_size)
   from_size = scale.labels.find(shoe.size) else return :unplaced(:unknown_size)
   if not style.widths.has(shoe.width) { return :unplaced(:unknown_width) }
@@ -46,6 +49,9 @@ pub fn place(catalog: Catalog, style: Style, shoe: Shoe) -> Placement {
 
 fn position_fault(catalog: Catalog, name: Str, position: Position, fitting: Fitting) -> Fault? {
   claim (result is none) == buildable.is_filled(catalog, position, fitting)
+  claim if result is some(fault) {
+    blame.is_position_fault(catalog, name, position, fitting, fault)
+  }
 
   match position.resolve(fitting) {
     :one(part) => if catalog.parts.has(part) { none } else { :unknown_part(name, part) }
@@ -59,6 +65,9 @@ fn position_fault(catalog: Catalog, name: Str, position: Position, fitting: Fitt
 fn fit_fault(catalog: Catalog, style: Style, name: Str, fit: Fit, fitting: Fitting) -> Fault? {
   require style.positions.has(fit.first.position), style.positions.has(fit.second.position)
   claim (result is none) == buildable.is_met(catalog, style, fit, fitting)
+  claim if result is some(fault) {
+    blame.is_fit_fault(catalog, style, name, fit, fitting, fault)
+  }
 
   :one(first_part) = style.positions[fit.first.position].resolve(fitting) else return none
   :one(second_part) = style.positions[fit.second.position].resolve(fitting) else return none
@@ -81,6 +90,9 @@ fn tooling_fault(
   fitting: Fitting,
 ) -> Fault? {
   claim (result is none) == buildable.is_tooled(catalog, tooling, position, fitting)
+  claim if result is some(fault) {
+    blame.is_tooling_fault(catalog, tooling, name, position, fitting, fault)
+  }
 
   :one(part_name) = position.resolve(fitting) else return none
   part = try catalog.parts.get(part_name)
@@ -90,6 +102,7 @@ fn tooling_fault(
 
 pub fn of_shoe(catalog: Catalog, shoe: Shoe) -> List<Fault> {
   claim result.is_empty() == buildable.is_buildable(catalog, shoe)
+  claim every fault in result { blame.has_fault(catalog, shoe, fault) }
 
   style = catalog.styles.get(shoe.style) else return [:unknown_style]
   fitting = match place(catalog, style, shoe) {

@@ -18,8 +18,20 @@ pub spec fn fit_together(fit: Fit, first: Part, second: Part) -> Bool {
     and (fit.max is not some(most) or a.units <= b.units + most.units)
 }
 
+pub spec fn is_outcome(fit: Fit, first: Part, second: Part, outcome: Outcome) -> Bool {
+  a = first.dimensions.get(fit.first.dimension) else return outcome is :unmeasured
+  b = second.dimensions.get(fit.second.dimension) else return outcome is :unmeasured
+  match outcome {
+    :fits => fit_together(fit, first, second)
+    :too_small(gap) => b.units + gap.units == a.units and fit.min is some(least) and gap < least
+    :too_large(gap) => b.units + gap.units == a.units and fit.max is some(most) and gap > most
+    :unmeasured => false
+  }
+}
+
 pub fn Fit.try_on(self, first: Part, second: Part) -> Outcome {
   claim (result is :fits) == fit_together(self, first, second)
+  claim is_outcome(self, first, second, result)
 
   first_length = first.dimensions.get(@first.dimension) else return :unmeasured
   second_length = second.dimensions.get(@second.dimension) else return :unmeasured

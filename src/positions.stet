@@ -28,6 +28,15 @@ pub spec fn lists_nothing(position: Position, fitting: Fitting) -> Bool {
   every row in position.rows { not applies(row, fitting) }
 }
 
+// Whether the rows give different parts, and `parts` has all of those and no others.
+pub spec fn lists_several(position: Position, fitting: Fitting, parts: [Text]) -> Bool {
+  any part in parts { part != parts[0] }
+    and every part in parts { lists(position, fitting, part) }
+    and every row in position.rows {
+      if applies(row, fitting) { parts.has(row.part) }
+    }
+}
+
 spec fn applies(row: Row, fitting: Fitting) -> Bool {
   fitting.size >= row.first
     and fitting.size <= row.last
@@ -47,8 +56,18 @@ pub fn Position.resolve(self, fitting: Fitting) -> Resolution {
     (result is :one(found) and found == part) == lists_only(self, fitting, part)
   }
 
+  claim if result is :several(parts) { lists_several(self, fitting, parts) }
+
   first = @rows.first_where(row => row.covers(fitting)) else return :absent
   if @rows.all(row => not row.covers(fitting) or row.part == first.part) { return :one(first.part) }
   parts = @rows.filter(row => row.covers(fitting)).map(row => row.part)
-  :several(Set.of(parts).keys().sorted())
+  prove every part in parts { lists(self, fitting, part) }
+  prove every row in @rows {
+    if applies(row, fitting) { parts.has(row.part) }
+  }
+
+  distinct = Set.of(parts).keys().sorted()
+  prove every part in parts { distinct.has(part) }
+  prove every part in distinct { parts.has(part) }
+  :several(distinct)
 }

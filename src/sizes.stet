@@ -36,10 +36,27 @@ pub spec fn converts_to(tables: Conversions, lookup: Lookup, size: Int) -> Bool 
     and every entry in entries { entry == size }
 }
 
+pub spec fn has_no_entry(tables: Conversions, lookup: Lookup) -> Bool {
+  lookup.from_scale != lookup.to_scale
+    and (tables.get(lookup) is not some(entries) or entries.size == 0)
+}
+
+// Whether the tables give different answers, and `answers` has all of those and no others.
+pub spec fn has_conflict(tables: Conversions, lookup: Lookup, answers: [Rank]) -> Bool {
+  entries = tables.get(lookup) else return false
+  lookup.from_scale != lookup.to_scale
+    and any entry in entries { entry != entries[0] }
+    and every entry in entries { answers.has(entry) }
+    and every answer in answers { entries.has(answer) }
+}
+
 pub fn convert(tables: Conversions, lookup: Lookup) -> Conversion {
   claim every size: Int {
     (result is :exact(found) and found == size) == converts_to(tables, lookup, size)
   }
+
+  claim (result is :no_entry) == has_no_entry(tables, lookup)
+  claim if result is :conflict(answers) { has_conflict(tables, lookup, answers) }
 
   if lookup.from_scale == lookup.to_scale { return :exact(lookup.from_size) }
   entries = tables.get(lookup) else return :no_entry

@@ -1,12 +1,39 @@
 // What it means for a fault to be true of a shoe, down to the position, parts and tools that it
 // names. None of this runs. The code in faults.stet is proved against it.
-import ./buildable { is_built_as }
+import ./buildable { is_built_as, is_filled, is_met, is_tooled }
 import ./catalog { Catalog, Shoe, Style }
 import ./faults { Fault, Joint }
 import ./fits { Fit, is_outcome }
 import ./parts { Tooling, are_lacking }
 import ./positions { Fitting, Position, lists_nothing, lists_only, lists_several }
 import ./sizes { Lookup, has_no_entry, has_conflict }
+
+// What a fault is about. A shoe has at most one fault for each concern.
+pub type Concern = placement | factory | part(position: Text) | fit(Text) | tools(position: Text)
+
+pub spec fn concern_of(fault: Fault) -> Concern {
+  match fault {
+    :unknown_style | :unknown_size | :unknown_width => :placement
+    :no_conversion | :conflicting_conversions(_) => :placement
+    :unknown_factory => :factory
+    :no_part(name) | :unknown_part(name, _) | :several_parts(name, _) => :part(name)
+    :unmeasured(joint) | :gap_too_small(joint, _) | :gap_too_large(joint, _) => :fit(joint.fit)
+    :missing_tools(name, _, _) => :tools(name)
+  }
+}
+
+pub spec fn covers(found: [Fault], concern: Concern) -> Bool {
+  any fault in found { concern_of(fault) == concern }
+}
+
+// Each of these faults is true of the shoe, none is left out, and none is repeated.
+pub spec fn are_faults_of(catalog: Catalog, shoe: Shoe, found: [Fault]) -> Bool {
+  every fault in found { has_fault(catalog, shoe, fault) }
+    and every fault: Fault {
+      if has_fault(catalog, shoe, fault) { covers(found, concern_of(fault)) }
+    }
+    and found.all_distinct(concern_of)
+}
 
 pub spec fn has_fault(catalog: Catalog, shoe: Shoe, fault: Fault) -> Bool {
   style = catalog.styles.get(shoe.style) else return fault is :unknown_style
@@ -106,4 +133,25 @@ pub spec fn is_tooling_fault(
     and lists_only(position, fitting, part_name)
     and tools.size > 0
     and are_lacking(tooling, part, tools)
+}
+
+// The two definitions agree: what a fault is about breaks that part of buildable.stet's.
+pub proof fn breaks_its_rule(
+  catalog: Catalog,
+  style: Style,
+  factory: Str,
+  fitting: Fitting,
+  fault: Fault,
+) {
+  require is_assembly_fault(catalog, style, factory, fitting, fault)
+  claim match concern_of(fault) {
+    :placement => false
+    :factory => not catalog.factories.has(factory)
+    :part(name) =>
+      style.positions.get(name) is some(position) and not is_filled(catalog, position, fitting)
+    :fit(name) => style.fits.get(name) is some(fit) and not is_met(catalog, style, fit, fitting)
+    :tools(name) => catalog.factories.get(factory) is some(tooling)
+      and style.positions.get(name) is some(position)
+      and not is_tooled(catalog, tooling, position, fitting)
+  }
 }

@@ -1,5 +1,5 @@
 // Finds every reason why one shoe can't be built.
-import ./blame
+import ./blame { concern_of, covers }
 import ./buildable
 import ./catalog { Catalog, Shoe, Style }
 import ./fits { Fit }
@@ -66,7 +66,8 @@ fn fit_fault(catalog: Catalog, style: Style, name: Str, fit: Fit, fitting: Fitti
   require style.positions.has(fit.first.position), style.positions.has(fit.second.position)
   claim (result is none) == buildable.is_met(catalog, style, fit, fitting)
   claim if result is some(fault) {
-    blame.is_fit_fault(catalog, style, name, fit, fitting, fault)
+    concern_of(fault) == :fit(name)
+      and blame.is_fit_fault(catalog, style, name, fit, fitting, fault)
   }
 
   :one(first_part) = style.positions[fit.first.position].resolve(fitting) else return none
@@ -100,23 +101,97 @@ fn tooling_fault(
   if tools.is_empty() { none } else { :missing_tools(name, part_name, tools) }
 }
 
-pub fn of_shoe(catalog: Catalog, shoe: Shoe) -> List<Fault> {
-  claim result.is_empty() == buildable.is_buildable(catalog, shoe)
-  claim every fault in result { blame.has_fault(catalog, shoe, fault) }
-
-  style = catalog.styles.get(shoe.style) else return [:unknown_style]
-  fitting = match place(catalog, style, shoe) {
-    :placed(found) => found
-    :unplaced(fault) => return [fault]
+fn position_faults(catalog: Catalog, style: Style, fitting: Fitting) -> List<Fault> {
+  claim every fault in result {
+    concern_of(fault) is :part(name)
+      and style.positions.get(name) is some(position)
+      and blame.is_position_fault(catalog, name, position, fitting, fault)
   }
 
-  of_positions =
-    style.positions.filter_map((name, position) => position_fault(catalog, name, position, fitting))
-  of_fits = style.fits.filter_map((name, fit) => fit_fault(catalog, style, name, fit, fitting))
-  tooling =
-    catalog.factories.get(shoe.factory) else return of_positions + of_fits + [:unknown_factory]
-  of_tooling = style.positions.filter_map(
+  claim every name, position in style.positions {
+    buildable.is_filled(catalog, position, fitting) or covers(result, :part(name))
+  }
+
+  claim result.all_distinct(concern_of)
+
+  style.positions.filter_map((name, position) => position_fault(catalog, name, position, fitting))
+}
+
+fn fit_faults(catalog: Catalog, style: Style, fitting: Fitting) -> List<Fault> {
+  claim every fault in result {
+    concern_of(fault) is :fit(name)
+      and style.fits.get(name) is some(fit)
+      and blame.is_fit_fault(catalog, style, name, fit, fitting, fault)
+  }
+
+  claim every name, fit in style.fits {
+    buildable.is_met(catalog, style, fit, fitting) or covers(result, :fit(name))
+  }
+
+  claim result.all_distinct(concern_of)
+
+  style.fits.filter_map((name, fit) => fit_fault(catalog, style, name, fit, fitting))
+}
+
+fn tooling_faults(
+  catalog: Catalog,
+  style: Style,
+  tooling: Tooling,
+  fitting: Fitting,
+) -> List<Fault> {
+  claim every fault in result {
+    concern_of(fault) is :tools(name)
+      and style.positions.get(name) is some(position)
+      and blame.is_tooling_fault(catalog, tooling, name, position, fitting, fault)
+  }
+
+  claim every name, position in style.positions {
+    buildable.is_tooled(catalog, tooling, position, fitting) or covers(result, :tools(name))
+  }
+
+  claim result.all_distinct(concern_of)
+
+  style.positions.filter_map(
     (name, position) => tooling_fault(catalog, tooling, name, position, fitting)
   )
-  of_positions + of_fits + of_tooling
+}
+
+// The faults of a shoe that has a place in its parts list.
+fn assembly_faults(catalog: Catalog, style: Style, factory: Str, fitting: Fitting) -> List<Fault> {
+  claim result.is_empty()
+    == (catalog.factories.get(factory) is some(tooling)
+      and every _, position in style.positions { buildable.is_filled(catalog, position, fitting) }
+      and every _, fit in style.fits { buildable.is_met(catalog, style, fit, fitting) }
+      and every _, position in style.positions {
+        buildable.is_tooled(catalog, tooling, position, fitting)
+      })
+
+  claim every fault in result {
+    blame.is_assembly_fault(catalog, style, factory, fitting, fault)
+  }
+
+  claim every fault: Fault {
+    if blame.is_assembly_fault(catalog, style, factory, fitting, fault) {
+      covers(result, concern_of(fault))
+    }
+  } by {
+    blame.breaks_its_rule(catalog, style, factory, fitting, fault)
+  }
+
+  claim result.all_distinct(concern_of)
+
+  of_parts = position_faults(catalog, style, fitting) + fit_faults(catalog, style, fitting)
+  tooling = catalog.factories.get(factory) else return of_parts + [:unknown_factory]
+  of_parts + tooling_faults(catalog, style, tooling, fitting)
+}
+
+pub fn of_shoe(catalog: Catalog, shoe: Shoe) -> List<Fault> {
+  claim result.is_empty() == buildable.is_buildable(catalog, shoe)
+  claim blame.are_faults_of(catalog, shoe, result)
+
+  style = catalog.styles.get(shoe.style) else return [:unknown_style]
+  match place(catalog, style, shoe) {
+    :placed(fitting) => assembly_faults(catalog, style, shoe.factory, fitting)
+    :unplaced(fault) => [fault]
+  }
 }

@@ -1,4 +1,5 @@
 // An order, and the count of its pairs that can't be built.
+import ./blame { are_faults_of }
 import ./buildable { is_buildable }
 import ./catalog { Catalog, Shoe }
 import ./faults { Fault }
@@ -55,8 +56,21 @@ pub fn Order.check(self, catalog: Catalog) -> Verdict {
     @shoes.get(each.shoe) == each.pairs and not is_buildable(catalog, each.shoe)
   }
 
+  // Each shoe that can't be built is listed once, with its own faults.
+  claim every shoe, _ in @shoes {
+    is_buildable(catalog, shoe) or any each in result.failed { each.shoe == shoe }
+  }
+
+  claim result.failed.all_distinct(each => each.shoe)
+  claim every each in result.failed {
+    each.faults.size > 0 and are_faults_of(catalog, each.shoe, each.faults)
+  }
+
   var failed = List<FailedShoe>(), affected_pairs = 0
   for shoe, pairs in @shoes {
+    invariant every each in failed { not _rest.has(each.shoe) }
+    invariant failed.all_distinct(each => each.shoe)
+
     found = faults.of_shoe(catalog, shoe)
     if found.is_empty() { continue }
     failed.push(FailedShoe { shoe, pairs, faults: found })

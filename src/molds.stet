@@ -1,28 +1,73 @@
 // Finds the molds that serve more than one size or width.
 import ./catalog { Catalog, Style }
-import ./positions { Position }
+import ./positions { Fitting, Position, Row, applies }
 import ./ranges
 
 // What a shared mold serves, whether or not it was ordered.
 pub data Sharing { mold: Text, sizes: List<Text>, widths: List<Text> }
 
+// A mold is shared by one part that serves several sizes or widths in a position, or by several
+// parts that come from it.
+pub spec fn has_shared_mold(catalog: Catalog, position: Position, part: Str) -> Bool {
+  mold = catalog.parts.get(part)?.mold else return false
+  any a: Fitting {
+    any b: Fitting {
+      a != b and serves(catalog, position, mold, a) and serves(catalog, position, mold, b)
+    }
+  }
+}
+
+spec fn serves(catalog: Catalog, position: Position, mold: Str, fitting: Fitting) -> Bool {
+  any row in position.rows {
+    applies(row, fitting) and catalog.parts.get(row.part)?.mold == mold
+  }
+}
+
 // Returns none if the part has no mold, or its mold serves one size and width in this position.
-// A mold is shared by one part that serves several, or by several parts that come from it.
 pub fn sharing(catalog: Catalog, style: Style, position: Position, part: Str) -> Sharing? {
+  claim (result is not none) == has_shared_mold(catalog, position, part)
+  claim if result is some(found) { catalog.parts.get(part)?.mold == found.mold }
+
   mold = try catalog.parts[part].mold
   rows =
     position.rows.filter(row => catalog.parts.get(row.part) is some(other) and other.mold == mold)
+  if not cover_several_fittings(rows) { return none }
+
   scale = catalog.scales[style.scale]
   var served = List.filled(scale.labels.size, 0)  // 1 for each size that the mold serves
   for row in rows {
     for size in row.first..=row.last { served[size] = 1 }
   }
 
-  widths = style.widths.filter(width => rows.any(row => row.widths.has(width)))
-  if served.sum() == 1 and widths.size == 1 { return none }
   Sharing {
     mold,
     sizes: ranges.of(served).map(range => scale.span(range.first, range.last)),
-    widths,
+    widths: style.widths.filter(width => rows.any(row => row.widths.has(width))),
   }
+}
+
+spec fn is_covered(rows: [Row], fitting: Fitting) -> Bool {
+  any row in rows { applies(row, fitting) }
+}
+
+fn cover_several_fittings(rows: [Row]) -> Bool {
+  claim result == any a: Fitting {
+    any b: Fitting { a != b and is_covered(rows, a) and is_covered(rows, b) }
+  }
+
+  head = rows.first() else return false
+  one = Fitting { size: head.first, width: head.widths[0] }
+  prove is_covered(rows, one)
+  prove every row in rows {
+    every width in row.widths {
+      is_covered(rows, Fitting { size: row.first, width })
+        and is_covered(rows, Fitting { size: row.last, width })
+    }
+  }
+
+  rows.any(
+    row => row.first != one.size
+      or row.last != one.size
+      or row.widths.any(width => width != one.width)
+  )
 }

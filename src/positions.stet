@@ -6,6 +6,7 @@ pub data Fitting { size: Rank, width: Text }
 
 // One row of a parts list: this part serves the sizes from `first` to `last` in these widths.
 pub data Row { first: Rank, last: Rank, widths: List<Text>, part: Text }
+  where first <= last, not widths.is_empty()
 
 // A place in the shoe that a part fills, such as the outsole.
 pub data Position { is_required: Bool, rows: List<Row> = [] }
@@ -37,7 +38,7 @@ pub spec fn lists_several(position: Position, fitting: Fitting, parts: [Text]) -
     }
 }
 
-spec fn applies(row: Row, fitting: Fitting) -> Bool {
+pub spec fn applies(row: Row, fitting: Fitting) -> Bool {
   fitting.size >= row.first
     and fitting.size <= row.last
     and any width in row.widths { width == fitting.width }

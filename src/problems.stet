@@ -1,8 +1,9 @@
 // Puts a fault into words.
+import ./blame { concern_of }
 import ./catalog { Catalog, Shoe, Style }
 import ./faults { Fault, Joint }
 import ./fits { Measure }
-import ./molds
+import ./molds { has_shared_mold }
 import ./parts { Millimeters }
 import ./sizes { Scale }
 
@@ -29,8 +30,43 @@ pub data Problem {
   notes: List<Text> = [],  // background to the detail, such as what a shared mold serves
 }
 
+pub spec fn kind_of(catalog: Catalog, shoe: Shoe, fault: Fault) -> Kind {
+  match fault {
+    :unknown_style => :unknown_style
+    :unknown_factory => :unknown_factory
+    :unknown_size => :unknown_size
+    :unknown_width => :unknown_width
+    :no_conversion | :conflicting_conversions(_) => :unconverted
+    :no_part(_) | :unknown_part(_, _) => :missing_part
+    :several_parts(_, _) => :several_parts
+    :unmeasured(_) => :unmeasured
+    :gap_too_small(joint, _) | :gap_too_large(joint, _) => {
+      is_shared =
+        catalog.styles.get(shoe.style) is some(style) and meets_shared_mold(catalog, style, joint)
+      if is_shared { :shared_mold } else { :misfit }
+    }
+    :missing_tools(_, _, _) => :missing_tooling
+  }
+}
+
+pub spec fn subject_of(fault: Fault) -> Text? {
+  match concern_of(fault) {
+    :placement | :factory => none
+    :part(name) | :fit(name) | :tools(name) => name
+  }
+}
+
+// Whether either part of the joint comes from a mold that's shared in its position.
+spec fn meets_shared_mold(catalog: Catalog, style: Style, joint: Joint) -> Bool {
+  fit = style.fits.get(joint.fit) else return false
+  has_shared_mold(catalog, style.positions[fit.first.position], joint.first_part)
+    or has_shared_mold(catalog, style.positions[fit.second.position], joint.second_part)
+}
+
 // The fault has to be one that was found for this shoe in this catalog.
 pub fn describe(catalog: Catalog, shoe: Shoe, fault: Fault) -> Problem {
+  claim result.kind == kind_of(catalog, shoe, fault) and result.subject == subject_of(fault)
+
   match fault {
     :unknown_style => Problem { kind: :unknown_style, detail: "{shoe.style} isn't in styles.csv" }
     :unknown_factory => Problem {
@@ -128,8 +164,16 @@ fn misfit(catalog: Catalog, style: Style, joint: Joint, gap: Millimeters) -> Pro
 }
 
 fn shared_molds(catalog: Catalog, style: Style, joint: Joint) -> List<Text> {
+  claim result.is_empty() == not meets_shared_mold(catalog, style, joint)
+
   var notes = List<Text>()
-  for side in sides_of(style, joint) {
+  sides = sides_of(style, joint)
+  prove sides.size == 2 and sides[0].part == joint.first_part and sides[1].part == joint.second_part
+  for at, side in sides {
+    invariant notes.is_empty() == every done in sides[..at] {
+      not has_shared_mold(catalog, style.positions[done.measure.position], done.part)
+    }
+
     position = style.positions[side.measure.position]
     sharing = molds.sharing(catalog, style, position, side.part) else continue
     notes.push_unique(

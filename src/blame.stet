@@ -155,3 +155,18 @@ pub proof fn breaks_its_rule(
       and not is_tooled(catalog, tooling, position, fitting)
   }
 }
+
+pub proof fn buildable_has_no_fault(catalog: Catalog, shoe: Shoe, fault: Fault) {
+  claim not (buildable.is_buildable(catalog, shoe) and has_fault(catalog, shoe, fault))
+
+  if catalog.styles.get(shoe.style) is some(style) {
+    prove every fitting: Fitting {
+      if is_built_as(catalog, style, shoe, fitting)
+          and is_assembly_fault(catalog, style, shoe.factory, fitting, fault) {
+        not buildable.is_buildable(catalog, shoe)
+      }
+    } by {
+      breaks_its_rule(catalog, style, shoe.factory, fitting, fault)
+    }
+  }
+}

@@ -2,7 +2,7 @@
 import ./fits { Fit }
 import ./parts { Part, Tooling }
 import ./positions { Position }
-import ./sizes { Conversions, Scale }
+import ./sizes { Conversions, Rank, Scale }
 
 // A model of shoe. Its parts list is written in one scale, which ordered sizes are converted to.
 pub data Style {
@@ -22,6 +22,11 @@ pub data Catalog {
   styles: Map<Text, Style> = Map(),
   parts: Map<Text, Part> = Map(),
   factories: Map<Text, Tooling> = Map(),
+}
+
+// Returns none if the scale is unknown, or has no such size.
+pub fn Catalog.rank_of(self, scale: Str, size: Str) -> Rank? {
+  (try @scales.get(scale)).labels.find(size)
 }
 
 // One kind of shoe, in the words of the order. Any of these names may be unknown to the catalog.

@@ -5,7 +5,8 @@ import ./sheets { Sheet }
 fn failures_of(lines: [Str], additions: [(Str, Str)] = []) -> List<Failure> {
   catalog = example.catalog_with(additions)
   text = "style,factory,scale,size,width,pairs\n{lines.join("\n")}"
-  of(catalog, order_file.read(Sheet { name: "order.csv", text }).check(catalog).failed)
+  order = order_file.read(Sheet { name: "order.csv", text })
+  of(catalog, order.check(catalog).failed, proof_only(order))
 }
 
 fn summary(lines: [Str]) -> List<Text> {

@@ -40,6 +40,20 @@ pub data FailedShoe { shoe: Shoe, pairs: Pairs, faults: List<Fault> }
 
 pub data Verdict { ordered_pairs: Pairs, affected_pairs: Pairs, failed: List<FailedShoe> }
 
+// Each ordered shoe that can't be built is listed once, with its own pairs and faults. No other is.
+pub spec fn Order.fails_as(self, catalog: Catalog, failed: [FailedShoe]) -> Bool {
+  every each in failed {
+    @shoes.get(each.shoe) == each.pairs
+      and not is_buildable(catalog, each.shoe)
+      and each.faults.size > 0
+      and are_faults_of(catalog, each.shoe, each.faults)
+  }
+    and every shoe, _ in @shoes {
+      is_buildable(catalog, shoe) or any each in failed { each.shoe == shoe }
+    }
+    and failed.all_distinct(each => each.shoe)
+}
+
 pub fn Order.check(self, catalog: Catalog) -> Verdict {
   claim result.ordered_pairs == @total
   claim result.affected_pairs
@@ -50,21 +64,9 @@ pub fn Order.check(self, catalog: Catalog) -> Verdict {
   claim result.affected_pairs <= result.ordered_pairs
   claim (result.affected_pairs == 0) == @can_be_built(catalog)
 
-  // The shoes that are listed account for the total, and none of them could have been built.
+  // The shoes that are listed account for the total.
   claim result.affected_pairs == result.failed.sum(each => each.pairs)
-  claim every each in result.failed {
-    @shoes.get(each.shoe) == each.pairs and not is_buildable(catalog, each.shoe)
-  }
-
-  // Each shoe that can't be built is listed once, with its own faults.
-  claim every shoe, _ in @shoes {
-    is_buildable(catalog, shoe) or any each in result.failed { each.shoe == shoe }
-  }
-
-  claim result.failed.all_distinct(each => each.shoe)
-  claim every each in result.failed {
-    each.faults.size > 0 and are_faults_of(catalog, each.shoe, each.faults)
-  }
+  claim @fails_as(catalog, result.failed)
 
   var failed = List<FailedShoe>(), affected_pairs = 0
   for shoe, pairs in @shoes {

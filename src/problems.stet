@@ -1,5 +1,6 @@
 // Puts a fault into words.
-import ./blame { concern_of }
+import ./blame { are_faults_of, concern_of, has_fault }
+import ./buildable
 import ./catalog { Catalog, Shoe, Style }
 import ./faults { Fault, Joint }
 import ./fits { Measure }
@@ -30,7 +31,21 @@ pub data Problem {
   notes: List<Text> = [],  // background to the detail, such as what a shared mold serves
 }
 
-pub spec fn kind_of(catalog: Catalog, shoe: Shoe, fault: Fault) -> Kind {
+// That one shoe has one kind of problem, in one position or fit. Only claims use this.
+pub data Complaint { shoe: Shoe, kind: Kind, subject: Text? }
+
+pub spec fn is_justified(catalog: Catalog, complaint: Complaint) -> Bool {
+  any fault: Fault {
+    has_fault(catalog, complaint.shoe, fault)
+      and complaint_of(catalog, complaint.shoe, fault) == complaint
+  }
+}
+
+pub spec fn complaint_of(catalog: Catalog, shoe: Shoe, fault: Fault) -> Complaint {
+  Complaint { shoe, kind: kind_of(catalog, shoe, fault), subject: subject_of(fault) }
+}
+
+spec fn kind_of(catalog: Catalog, shoe: Shoe, fault: Fault) -> Kind {
   match fault {
     :unknown_style => :unknown_style
     :unknown_factory => :unknown_factory
@@ -49,7 +64,7 @@ pub spec fn kind_of(catalog: Catalog, shoe: Shoe, fault: Fault) -> Kind {
   }
 }
 
-pub spec fn subject_of(fault: Fault) -> Text? {
+spec fn subject_of(fault: Fault) -> Text? {
   match concern_of(fault) {
     :placement | :factory => none
     :part(name) | :fit(name) | :tools(name) => name
@@ -185,3 +200,42 @@ fn shared_molds(catalog: Catalog, style: Style, joint: Joint) -> List<Text> {
 }
 
 fn number(length: Millimeters) -> Text { length.text().without_trailing_zeros() }
+
+// A shoe's faults make each complaint that's justified, and make it just once.
+pub proof fn faults_make_complaints(catalog: Catalog, shoe: Shoe, found: [Fault]) {
+  require are_faults_of(catalog, shoe, found)
+  claim found.all_distinct(fault => complaint_of(catalog, shoe, fault))
+  claim every complaint: Complaint {
+    (complaint.shoe == shoe and is_justified(catalog, complaint))
+      == any fault in found { complaint_of(catalog, shoe, fault) == complaint }
+  }
+
+  prove every a: Fault {
+    every b in found {
+      if has_fault(catalog, shoe, a) and concern_of(a) == concern_of(b) {
+        complaint_of(catalog, shoe, a) == complaint_of(catalog, shoe, b)
+      }
+    }
+  } by {
+    one_kind_for_each_concern(catalog, shoe, a, b)
+  }
+}
+
+proof fn one_kind_for_each_concern(catalog: Catalog, shoe: Shoe, a: Fault, b: Fault) {
+  claim if has_fault(catalog, shoe, a)
+      and has_fault(catalog, shoe, b)
+      and concern_of(a) == concern_of(b) {
+    kind_of(catalog, shoe, a) == kind_of(catalog, shoe, b)
+  }
+}
+
+pub proof fn buildable_has_no_complaint(catalog: Catalog, complaint: Complaint) {
+  claim not (buildable.is_buildable(catalog, complaint.shoe) and is_justified(catalog, complaint))
+
+  prove every fault: Fault {
+    not (buildable.is_buildable(catalog, complaint.shoe)
+      and has_fault(catalog, complaint.shoe, fault))
+  } by {
+    blame.buildable_has_no_fault(catalog, complaint.shoe, fault)
+  }
+}

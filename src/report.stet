@@ -18,7 +18,7 @@ pub fn of(catalog: Catalog, order: Order) -> Report {
   Report {
     ordered_pairs: verdict.ordered_pairs,
     affected_pairs: verdict.affected_pairs,
-    failures: failures.of(catalog, verdict.failed),
+    failures: failures.of(catalog, verdict.failed, proof_only(order)),
   }
 }
 

@@ -1,10 +1,16 @@
 // Gathers the faults of single shoes into failures that span a range of sizes.
-import ./catalog { Catalog }
-import ./hits { Hits, Topic }
+part proofs/failures
+
+import ./accounting {
+  are_true_and_apart, is_reported, complaint_in, could_grow, is_due, is_true_account, is_true_range,
+  makes, sizes_of,
+}
+import ./catalog { Catalog, Shoe }
+import ./hits { Hits, Topic, is_in_place, key_of, topic_of }
 import ./orders { FailedShoe, Order, Pairs }
-import ./problems { Kind }
+import ./problems { Complaint, Kind }
 import ./ranges { Range }
-import ./sizes { Rank }
+import ./sizes
 
 // One problem, in every size from the first to the last. Sizes are in the scale of the order.
 pub data Failure {
@@ -32,39 +38,87 @@ pub data Detail {
 // The result is sorted, so it doesn't depend on the order of the lines that were ordered.
 pub fn of(catalog: Catalog, failed: [FailedShoe], order: ProofOnly<Order>) -> List<Failure> {
   proved require order.fails_as(catalog, failed)
+  claim is_true_account(catalog, order, result)
 
-  var placed = List<(Rank?, Failure)>()
-  for topic, sizes in hits.by_topic(catalog, failed, order) {
-    labels: List<Text> = if topic.stray_size is some(label) {
-      [label]
-    } else {
-      catalog.scales[topic.scale].labels
+  var listed = List<Failure>()
+  by_topic = hits.by_topic(catalog, failed, order)
+  for topic, found in by_topic {
+    invariant are_true_and_apart(catalog, order, listed)
+    invariant every complaint: Complaint {
+      is_reported(catalog, listed, complaint)
+        == (is_due(catalog, order, complaint) and not _rest.has(topic_of(catalog, complaint)))
     }
 
-    var pairs = List.filled(labels.size, 0)
-    for size, hit in sizes { pairs[size] = hit.pairs }
-    for range in ranges.of(pairs) {
-      rank: Rank? = if topic.stray_size is none { range.first } else { none }
-      placed.push((rank, failure(topic, labels, sizes, range)))
-    }
+    more = of_topic(catalog, topic, found, order)
+    proof accounting.join(catalog, order, listed, more)
+    listed.append(more)
   }
 
   // Stray sizes go after those that have a rank.
-  placed.sort_by(
-    ((rank, f)) => (
+  listed.sort_by(f => {
+    rank = catalog.rank_of(f.scale, f.first_size)
+    (
       (f.style[..], f.factory[..], f.width[..], f.scale[..]),
       (rank is none, rank else 0, f.first_size[..]),
       (Int(f.kind), (f.subject else "")),
     )
-  )
+  })
 
-  placed.map(((_, each)) => each)
+  listed
 }
 
-fn failure(topic: Topic, labels: [Text], sizes: Hits, range: Range) -> Failure {
+fn of_topic(catalog: Catalog, topic: Topic, found: Hits, order: ProofOnly<Order>) -> List<Failure> {
+  proved require are_hits_of(catalog, order, topic, found)
+  claim are_true_and_apart(catalog, order, result)
+  claim every complaint: Complaint {
+    is_reported(catalog, result, complaint)
+      == (is_due(catalog, order, complaint) and topic_of(catalog, complaint) == topic)
+  }
+
+  labels: List<Text> = if topic.stray_size is some(label) {
+    [label]
+  } else {
+    catalog.scales[topic.scale].labels
+  }
+
+  var pairs = List.filled(labels.size, 0)
+  for size, hit in found {
+    invariant pairs.size == labels.size
+    invariant every key in 0..pairs.size {
+      pairs[key] == if found.has(key) and not _rest.has(key) { found[key].pairs } else { 0 }
+    }
+
+    pairs[size] = hit.pairs
+  }
+
+  runs = ranges.of(pairs)
+  listed = runs.map(range => failure(topic, labels, found, range))
+  proof hits_are_pairs(catalog, order, topic, found, pairs)
+  proof runs_are_topic(catalog, order, topic, pairs, runs, listed)
+  listed
+}
+
+fn failure(topic: Topic, labels: [Text], found: Hits, range: Range) -> Failure {
+  claim is_made_from(topic, labels, range, result)
+
+  Failure {
+    style: topic.style,
+    factory: topic.factory,
+    width: topic.width,
+    scale: topic.scale,
+    first_size: labels[range.first],
+    last_size: labels[range.last],
+    pairs: range.pairs,
+    kind: topic.kind,
+    subject: topic.subject,
+    details: details_of(labels, found, range),
+  }
+}
+
+fn details_of(labels: [Text], found: Hits, range: Range) -> List<Detail> {
   var details = List<Detail>()
   for size in range.first..=range.last {
-    hit = sizes[size]
+    hit = found[size]
     if details.last()?.text != hit.problem.detail {
       details.push(Detail {
         first_size: labels[size],
@@ -80,16 +134,5 @@ fn failure(topic: Topic, labels: [Text], sizes: Hits, range: Range) -> Failure {
     if hit.built_size is some(built) { detail.built_sizes.push_unique(built) }
   }
 
-  Failure {
-    style: topic.style,
-    factory: topic.factory,
-    width: topic.width,
-    scale: topic.scale,
-    first_size: labels[range.first],
-    last_size: labels[range.last],
-    pairs: range.pairs,
-    kind: topic.kind,
-    subject: topic.subject,
-    details,
-  }
+  details
 }

@@ -50,7 +50,8 @@ pub spec fn has_hit(catalog: Catalog, found: Map<Topic, Hits>, complaint: Compla
 // Each hit is where some ordered shoe's complaint belongs, and has that shoe's pairs.
 pub spec fn are_in_place(catalog: Catalog, order: Order, found: Map<Topic, Hits>) -> Bool {
   every topic, hits in found {
-    every key, hit in hits { is_in_place(catalog, order, topic, key, hit.pairs) }
+    not hits.is_empty()
+      and every key, hit in hits { is_in_place(catalog, order, topic, key, hit.pairs) }
   }
 }
 

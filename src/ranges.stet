@@ -6,16 +6,7 @@ pub data Range { first: Rank, last: Rank, pairs: Int }
 // Takes the affected pairs in each size of a scale. A size with none ends a range, whether it
 // passed or wasn't ordered, so that a range never blames a size that wasn't found at fault.
 pub fn of(pairs: [Int]) -> List<Range> {
-  claim every range in result { is_run(pairs, range) }
-
-  // Each affected size is in a range, and ranges neither overlap nor touch.
-  claim every size, count in pairs {
-    if count > 0 {
-      any range in result { range.first <= size <= range.last }
-    }
-  }
-
-  claim every i in 1..result.size { result[i - 1].last + 1 < result[i].first }
+  claim are_runs_of(pairs, result)
 
   var ranges = List<Range>(), size = 0
   while size < pairs.size {
@@ -31,10 +22,25 @@ pub fn of(pairs: [Int]) -> List<Range> {
   ranges
 }
 
-spec fn is_run(pairs: [Int], range: Range) -> Bool {
+// Each affected size is in a range, and ranges neither overlap nor touch.
+pub spec fn are_runs_of(pairs: [Int], found: [Range]) -> Bool {
+  every range in found { is_run(pairs, range) and is_whole(pairs, range) }
+    and every size, count in pairs {
+      count <= 0 or any range in found { range.first <= size <= range.last }
+    }
+    and every j in 0..found.size {
+      every i in 0..j { found[i].last + 1 < found[j].first }
+    }
+}
+
+pub spec fn is_run(pairs: [Int], range: Range) -> Bool {
   range.first <= range.last < pairs.size
     and range.pairs == pairs[range.first..range.last + 1].sum()
     and every size in range.first..=range.last { pairs[size] > 0 }
+}
+
+pub spec fn is_whole(pairs: [Int], range: Range) -> Bool {
+  (pairs.get(range.first - 1) else 0) <= 0 and (pairs.get(range.last + 1) else 0) <= 0
 }
 
 fn starting_at(pairs: [Int], first: Rank) -> Range {

@@ -1,5 +1,6 @@
 // The outcome of a check, as it's printed.
 import json { Json }
+import ./accounting { is_true_account }
 import ./catalog { Catalog }
 import ./failures { Detail, Failure }
 import ./orders { Order, Pairs }
@@ -13,6 +14,7 @@ pub fn of(catalog: Catalog, order: Order) -> Report {
   claim result.ordered_pairs == order.total
   claim result.affected_pairs == order.check(catalog).affected_pairs
   claim (result.affected_pairs == 0) == order.can_be_built(catalog)
+  claim is_true_account(catalog, order, result.failures)
 
   verdict = order.check(catalog)
   Report {

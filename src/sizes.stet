@@ -7,6 +7,10 @@ pub type Rank = Size
 pub data Scale {
   name: Text,
   labels: List<Text>,  // from the smallest size to the largest
+} where Set.of(labels).size == labels.size
+
+pub proof fn labels_have_their_ranks(scale: Scale) {
+  claim every rank, label in scale.labels { scale.labels.find(label) == rank }
 }
 
 pub fn Scale.name_of(self, size: Rank) -> Text { "{@name} {@labels[size]}" }

@@ -1,0 +1,144 @@
+// Why a run of sizes with hits is a true range. None of this runs.
+part of failures
+
+spec fn labels_of(catalog: Catalog, topic: Topic) -> [Text] {
+  if topic.stray_size is some(label) { return [label] }
+  if catalog.scales.get(topic.scale) is some(scale) { scale.labels } else { [] }
+}
+
+spec fn complaint_at(topic: Topic, size: Text) -> Complaint {
+  Topic { style, factory, scale, width, kind, subject, .. } = topic
+  Complaint { shoe: Shoe { style, factory, scale, size, width }, kind, subject }
+}
+
+// Only a size that's in no scale is a stray.
+spec fn is_possible(catalog: Catalog, topic: Topic) -> Bool {
+  topic.stray_size is not some(label) or catalog.rank_of(topic.scale, label) is none
+}
+
+spec fn are_hits_of(catalog: Catalog, order: Order, topic: Topic, found: Hits) -> Bool {
+  is_possible(catalog, topic)
+    and every key, hit in found { is_in_place(catalog, order, topic, key, hit.pairs) }
+    and every complaint: Complaint {
+      if topic_of(catalog, complaint) == topic {
+        found.has(key_of(catalog, complaint.shoe)) == is_due(catalog, order, complaint)
+      }
+    }
+}
+
+spec fn are_pairs_of(catalog: Catalog, order: Order, topic: Topic, pairs: [Int]) -> Bool {
+  labels = labels_of(catalog, topic)
+  pairs.size == labels.size and every key, label in labels {
+    complaint = complaint_at(topic, label)
+    (pairs[key] > 0) == is_due(catalog, order, complaint)
+      and (pairs[key] <= 0 or pairs[key] == (order.shoes.get(complaint.shoe) else 0))
+  }
+}
+
+spec fn is_within(catalog: Catalog, topic: Topic, range: Range, complaint: Complaint) -> Bool {
+  topic_of(catalog, complaint) == topic
+    and range.first <= key_of(catalog, complaint.shoe) <= range.last
+}
+
+spec fn is_made_from(topic: Topic, labels: [Text], range: Range, made: Failure) -> Bool {
+  made.style == topic.style
+    and made.factory == topic.factory
+    and made.width == topic.width
+    and made.scale == topic.scale
+    and made.kind == topic.kind
+    and made.subject == topic.subject
+    and labels.get(range.first) == made.first_size
+    and labels.get(range.last) == made.last_size
+    and made.pairs == range.pairs
+}
+
+// A topic's labels and its complaints match one for one.
+proof fn keys_are_labels(catalog: Catalog, topic: Topic) {
+  require is_possible(catalog, topic)
+  claim every key, label in labels_of(catalog, topic) {
+    topic_of(catalog, complaint_at(topic, label)) == topic
+      and key_of(catalog, complaint_at(topic, label).shoe) == key
+  }
+
+  claim every complaint: Complaint {
+    if topic_of(catalog, complaint) == topic {
+      labels_of(catalog, topic).get(key_of(catalog, complaint.shoe)) == complaint.shoe.size
+        and complaint_at(topic, complaint.shoe.size) == complaint
+    }
+  }
+
+  if catalog.scales.get(topic.scale) is some(scale) { sizes.labels_have_their_ranks(scale) }
+}
+
+proof fn hits_are_pairs(catalog: Catalog, order: Order, topic: Topic, found: Hits, pairs: [Int]) {
+  require are_hits_of(catalog, order, topic, found), pairs.size == labels_of(catalog, topic).size
+  require every key in 0..pairs.size {
+    pairs[key] == if found.has(key) { found[key].pairs } else { 0 }
+  }
+
+  claim are_pairs_of(catalog, order, topic, pairs)
+
+  keys_are_labels(catalog, topic)
+}
+
+proof fn sizes_are_labels(catalog: Catalog, topic: Topic, range: Range, made: Failure) {
+  require is_made_from(topic, labels_of(catalog, topic), range, made), range.first <= range.last
+  claim sizes_of(catalog, made) == labels_of(catalog, topic)[range.first..range.last + 1]
+
+  if catalog.scales.get(topic.scale) is some(scale) { sizes.labels_have_their_ranks(scale) }
+}
+
+proof fn run_is_true_range(
+  catalog: Catalog,
+  order: Order,
+  topic: Topic,
+  pairs: [Int],
+  range: Range,
+  made: Failure,
+) {
+  require is_possible(catalog, topic), are_pairs_of(catalog, order, topic, pairs)
+  require ranges.is_run(pairs, range), ranges.is_whole(pairs, range)
+  require is_made_from(topic, labels_of(catalog, topic), range, made)
+  claim is_true_range(catalog, order, made)
+  claim every complaint: Complaint {
+    makes(catalog, made, complaint) == is_within(catalog, topic, range, complaint)
+  }
+
+  keys_are_labels(catalog, topic)
+  sizes_are_labels(catalog, topic, range, made)
+  if catalog.scales.get(topic.scale) is some(scale) { sizes.labels_have_their_ranks(scale) }
+  prove every size: Text { complaint_in(made, size) == complaint_at(topic, size) }
+  prove not could_grow(catalog, order, made)
+  prove sizes_of(catalog, made).map(size => order.shoes.get(complaint_in(made, size).shoe) else 0)
+    == pairs[range.first..range.last + 1]
+}
+
+proof fn runs_are_topic(
+  catalog: Catalog,
+  order: Order,
+  topic: Topic,
+  pairs: [Int],
+  runs: [Range],
+  listed: [Failure],
+) {
+  require is_possible(catalog, topic), are_pairs_of(catalog, order, topic, pairs)
+  require ranges.are_runs_of(pairs, runs), listed.size == runs.size
+  require every i, made in listed {
+    is_made_from(topic, labels_of(catalog, topic), runs[i], made)
+  }
+
+  claim are_true_and_apart(catalog, order, listed)
+  claim every complaint: Complaint {
+    is_reported(catalog, listed, complaint)
+      == (is_due(catalog, order, complaint) and topic_of(catalog, complaint) == topic)
+  }
+
+  keys_are_labels(catalog, topic)
+  prove every i, made in listed {
+    is_true_range(catalog, order, made) and every complaint: Complaint {
+      makes(catalog, made, complaint) == is_within(catalog, topic, runs[i], complaint)
+    }
+  } by {
+    run_is_true_range(catalog, order, topic, pairs, runs[i], made)
+  }
+}

@@ -1,8 +1,9 @@
 // What it means for a list of failures to be a true account of an order. None of this runs. The
 // code in failures.stet is proved against it.
+import ./buildable { is_buildable }
 import ./catalog { Catalog, Shoe }
 import ./failures { Failure }
-import ./orders { Order }
+import ./orders { FailedShoe, Order }
 import ./problems { Complaint, is_justified }
 
 pub spec fn is_true_account(catalog: Catalog, order: Order, listed: [Failure]) -> Bool {
@@ -19,6 +20,13 @@ pub spec fn are_true_and_apart(catalog: Catalog, order: Order, listed: [Failure]
 
 pub spec fn is_reported(catalog: Catalog, listed: [Failure], complaint: Complaint) -> Bool {
   any failure in listed { makes(catalog, failure, complaint) }
+}
+
+// Whether some range takes in this shoe, for any reason.
+pub spec fn is_named(catalog: Catalog, listed: [Failure], shoe: Shoe) -> Bool {
+  any failure in listed {
+    sizes_of(catalog, failure).has(shoe.size) and complaint_in(failure, shoe.size).shoe == shoe
+  }
 }
 
 // The shoe was ordered, and has that problem.
@@ -85,5 +93,27 @@ pub proof fn join(catalog: Catalog, order: Order, a: [Failure], b: [Failure]) {
 
   prove every x in a {
     every y in b { not overlap(catalog, x, y) and not overlap(catalog, y, x) }
+  }
+}
+
+pub proof fn names_the_failed(
+  catalog: Catalog,
+  order: Order,
+  failed: [FailedShoe],
+  listed: [Failure],
+) {
+  require order.fails_as(catalog, failed), is_true_account(catalog, order, listed)
+  claim every shoe: Shoe {
+    is_named(catalog, listed, shoe) == (order.shoes.has(shoe) and not is_buildable(catalog, shoe))
+  }
+
+  prove every complaint: Complaint {
+    not (is_buildable(catalog, complaint.shoe) and is_justified(catalog, complaint))
+  } by {
+    problems.buildable_has_no_complaint(catalog, complaint)
+  }
+
+  prove every each in failed { is_named(catalog, listed, each.shoe) } by {
+    prove is_reported(catalog, listed, problems.complaint_of(catalog, each.shoe, each.faults[0]))
   }
 }

@@ -1,7 +1,8 @@
 // The outcome of a check, as it's printed.
 import json { Json }
-import ./accounting { is_true_account }
-import ./catalog { Catalog }
+import ./accounting { is_named, is_true_account }
+import ./buildable { is_buildable }
+import ./catalog { Catalog, Shoe }
 import ./failures { Detail, Failure }
 import ./orders { Order, Pairs }
 import ./sizes { span_name }
@@ -16,11 +17,19 @@ pub fn of(catalog: Catalog, order: Order) -> Report {
   claim (result.affected_pairs == 0) == order.can_be_built(catalog)
   claim is_true_account(catalog, order, result.failures)
 
+  // Whatever the faults are called, nobody misses a bad shoe, or holds back a good one.
+  claim every shoe: Shoe {
+    is_named(catalog, result.failures, shoe)
+      == (order.shoes.has(shoe) and not is_buildable(catalog, shoe))
+  }
+
   verdict = order.check(catalog)
+  listed = failures.of(catalog, verdict.failed, proof_only(order))
+  proof accounting.names_the_failed(catalog, order, verdict.failed, listed)
   Report {
     ordered_pairs: verdict.ordered_pairs,
     affected_pairs: verdict.affected_pairs,
-    failures: failures.of(catalog, verdict.failed, proof_only(order)),
+    failures: listed,
   }
 }
 

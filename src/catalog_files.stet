@@ -28,6 +28,8 @@ data ScaleLine is csv.Csv { scale: Name, sizes: Name }
 
 fn add_scale(edit catalog: Catalog, line: ScaleLine) {
   if catalog.scales.has(line.scale) { fail repeated("scale", line.scale) }
+
+  // allow(slow-guard): the labels are tested once for each scale, in a single pass
   catalog.scales[line.scale] = Scale { name: line.scale, labels: names_in(line.sizes) }
 }
 

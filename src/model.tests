@@ -2,23 +2,29 @@
 // calls none of the program's code, so that it doesn't share the program's mistakes.
 import random
 
-// In the model, everything is a small number. Position 2 is optional, and part 5 doesn't exist.
-const us_sizes: List<Text> = ["12K", "13K", "1", "1.5", "2"]
-const eu_sizes: List<Text> = ["30", "31", "32", "33"]
+// In the model, everything is a small number. Style 0 is built in scale 0, and style 1 in scale 1.
+// Position 2 is optional, and part 5 doesn't exist. Nor does style, factory, scale or width 2.
+const scale_names: List<Text> = ["US", "EU", "UK"]
+const labels: List<List<Text>> = [["12K", "13K", "1", "1.5", "2"], ["30", "31", "32", "33"], []]
+const dimension_names: List<Text> = ["length", "girth"]
 const part_count = 5
+const unknown = 2
+const stray_size = 99  // This is in no scale.
 
-data ListedPart { position: Int, first: Int, last: Int, widths: List<Int>, part: Int }
-data MadePart { mold: Int?, die: Int?, length: Int? }
-data Tolerance { first: Int, second: Int, min: Int, max: Int }
-data Variant { factory: Int, is_eu: Bool, size: Int, width: Int }
+data Entry { from_scale: Int, from: Int, to: Int }  // It converts to the other scale.
+data ListedPart { style: Int, position: Int, first: Int, last: Int, widths: List<Int>, part: Int }
+data MadePart { mold: Int?, dies: List<Int>, measures: List<Int?> }
+data End { position: Int, dimension: Int }
+data Tolerance { style: Int, number: Int, first: End, second: End, min: Int?, max: Int? }
+data Variant { style: Int, factory: Int, scale: Int, size: Int, width: Int }
 
 pub type World {
-  eu_to_us: List<(Int, Int)>,
-  listed: List<ListedPart>,
-  made: List<MadePart>,
-  tolerances: List<Tolerance>,
-  tools: List<List<Int>>,  // for each factory
-  order: List<(Variant, Int)>,
+  entries: List<Entry> = [],
+  listed: List<ListedPart> = [],
+  made: List<MadePart> = [],
+  tolerances: List<Tolerance> = [],
+  tools: List<List<Int>> = [[], []],  // for each factory
+  order: List<(Variant, Int)> = [],
 }
 
 fn usually(edit rng: random.Rng) -> Bool { rng.below(8) > 0 }
@@ -27,121 +33,169 @@ fn maybe_tool(edit rng: random.Rng) -> Int? {
   if rng.below(2) == 0 { rng.below(5) } else { none }
 }
 
+fn usually_known(edit rng: random.Rng) -> Int {
+  if rng.below(20) > 0 { rng.below(2) } else { unknown }
+}
+
 // Most of a world is in order, since one fault can hide the checks that come after it.
 pub fn World.new(seed: u64) -> World {
   var rng = random.new(seed)
-  var world = World {
-    eu_to_us: [],
-    listed: [],
-    made: [],
-    tolerances: [],
-    tools: [[], []],
-    order: [],
-  }
-
-  for size in 0..eu_sizes.size {
-    if usually(edit rng) { world.eu_to_us.push((size, size + rng.below(2))) }
-    if not usually(edit rng) { world.eu_to_us.push((size, size)) }
-  }
-
-  for position in 0..3 {
-    var first = 0
-    while first < us_sizes.size {
-      last = min(first + rng.below(3), us_sizes.size - 1)
-      widths: List<Int> = if usually(edit rng) { [0, 1] } else { [rng.below(2)] }
-      part = if usually(edit rng) { rng.below(part_count) } else { rng.below(part_count + 1) }
-      if usually(edit rng) {
-        world.listed.push(ListedPart { position, first, last, widths, part })
-      }
-
-      first = if usually(edit rng) { last + 1 } else { last }
-    }
-
-    world.tolerances.push(Tolerance {
-      first: position,
-      second: (position + 1) % 3,
-      min: -rng.below(4),
-      max: rng.below(4),
-    })
+  var world = World {}
+  for scale in 0..2 {
+    world.add_entries(edit rng, scale)
+    for position in 0..3 { world.add_position(edit rng, scale, position) }
   }
 
   for tool in 0..part_count {
-    length: Int? = if usually(edit rng) { rng.below(3) } else { none }
-    world.made.push(MadePart { mold: maybe_tool(edit rng), die: maybe_tool(edit rng), length })
+    var part = MadePart { mold: maybe_tool(edit rng), dies: [], measures: [] }
+    for _ in 0..2 {
+      if maybe_tool(edit rng) is some(die) { part.dies.push_unique(die) }
+      part.measures.push(if usually(edit rng) { rng.below(3) } else { none })
+    }
+
+    world.made.push(part)
     for edit tools in world.tools {
       if usually(edit rng) { tools.push(tool) }
     }
   }
 
-  for _ in 0..rng.below(60) {
-    is_eu = rng.below(2) == 0
-    size = rng.below(if is_eu { eu_sizes.size } else { us_sizes.size })
-    variant = Variant { factory: rng.below(2), is_eu, size, width: rng.below(2) }
-    world.order.push((variant, rng.below(20)))
-  }
-
+  for _ in 0..rng.below(60) { world.add_order_lines(edit rng) }
+  rng.shuffle(edit world.order)
   world
 }
 
-fn tool_name(tool: Int?) -> Text {
-  if tool is some(n) { "T{n}" } else { "" }
+fn World.add_entries(edit self, edit rng: random.Rng, from_scale: Int) {
+  largest = labels[1 - from_scale].size - 1
+  for from in 0..labels[from_scale].size {
+    if usually(edit rng) {
+      @entries.push(Entry { from_scale, from, to: min(from + rng.below(2), largest) })
+    }
+
+    if not usually(edit rng) {
+      @entries.push(Entry { from_scale, from, to: min(from, largest) })
+    }
+  }
 }
 
-fn scale_name(variant: Variant) -> Text {
-  if variant.is_eu { "EU" } else { "US" }
+fn World.add_position(edit self, edit rng: random.Rng, style: Int, position: Int) {
+  var first = 0
+  while first < labels[style].size {
+    last = min(first + rng.below(3), labels[style].size - 1)
+    widths: List<Int> = if usually(edit rng) { [0, 1] } else { [rng.below(2)] }
+    part = if usually(edit rng) { rng.below(part_count) } else { rng.below(part_count + 1) }
+    if usually(edit rng) {
+      @listed.push(ListedPart { style, position, first, last, widths, part })
+    }
+
+    first = if usually(edit rng) { last + 1 } else { last }
+  }
+
+  open_end = rng.below(6)
+  @tolerances.push(Tolerance {
+    style,
+    number: position,
+    first: End { position, dimension: rng.below(2) },
+    second: End { position: (position + 1) % 3, dimension: rng.below(2) },
+    min: if open_end == 0 { none } else { -rng.below(4) },
+    max: if open_end == 1 { none } else { rng.below(4) },
+  })
 }
+
+// Orders one size, or a few neighbors, so that there are ranges to find.
+fn World.add_order_lines(edit self, edit rng: random.Rng) {
+  var variant = Variant {
+    style: usually_known(edit rng),
+    factory: usually_known(edit rng),
+    scale: usually_known(edit rng),
+    size: rng.below(5),
+    width: usually_known(edit rng),
+  }
+
+  for _ in 0..=rng.below(3) {
+    if variant.size >= labels[variant.scale].size {
+      if variant.scale == unknown or not usually(edit rng) {
+        @order.push((Variant { ..variant, size: stray_size }, rng.below(20)))
+      }
+
+      return
+    }
+
+    @order.push((variant, rng.below(20)))
+    variant.size += 1
+  }
+}
+
+fn cell(prefix: Str, number: Int?) -> Text {
+  if number is some(n) { "{prefix}{n}" } else { "" }
+}
+
+fn names(prefix: Str, numbers: [Int]) -> List<Text> { numbers.map(n => "{prefix}{n}") }
 
 fn label(variant: Variant) -> Text {
-  if variant.is_eu { eu_sizes[variant.size] } else { us_sizes[variant.size] }
+  if variant.size == stray_size { "99" } else { labels[variant.scale][variant.size] }
+}
+
+fn order_cells(v: Variant) -> Text {
+  "S{v.style},F{v.factory},{scale_names[v.scale]},{label(v)},W{v.width}"
 }
 
 pub fn World.file(self, name: Str) -> Text {
   var lines = List<Text>()
   match name {
-    "sizes.csv" => lines = ["scale,sizes", "US,{us_sizes.join(";")}", "EU,{eu_sizes.join(";")}"]
-    "styles.csv" => lines = ["style,scale,widths,required,optional", "S,US,W0;W1,X0;X1,X2"]
+    "sizes.csv" => lines = ["scale,sizes", "US,{labels[0].join(";")}", "EU,{labels[1].join(";")}"]
+    "styles.csv" => lines = [
+      "style,scale,widths,required,optional", "S0,US,W0;W1,X0;X1,X2", "S1,EU,W0;W1,X0;X1,X2",
+    ]
     "conversions.csv" => {
       lines.push("from_scale,from_size,to_scale,to_size")
-      for (eu, us) in @eu_to_us { lines.push("EU,{eu_sizes[eu]},US,{us_sizes[us]}") }
+      for entry in @entries {
+        (a, b) = (entry.from_scale, 1 - entry.from_scale)
+        lines.push(
+          "{scale_names[a]},{labels[a][entry.from]},{scale_names[b]},{labels[b][entry.to]}"
+        )
+      }
     }
     "parts.csv" => {
       lines.push("part,mold,other_tools")
       for n, part in @made {
-        lines.push("P{n},{tool_name(part.mold)},{tool_name(part.die)}")
+        lines.push("P{n},{cell("T", part.mold)},{names("T", part.dies).join(";")}")
       }
     }
     "dimensions.csv" => {
       lines.push("part,dimension,mm")
       for n, part in @made {
-        if part.length is some(mm) { lines.push("P{n},length,27{mm}.1") }
+        for dimension, measure in part.measures {
+          if measure is some(mm) { lines.push("P{n},{dimension_names[dimension]},27{mm}.1") }
+        }
       }
     }
     "factories.csv" => {
       lines.push("factory,tools")
-      for n, tools in @tools { lines.push("F{n},{tools.map(tool => "T{tool}").join(";")}") }
+      for n, tools in @tools {
+        lines.push("F{n},")
+        for few in tools.chunks(3) { lines.push("F{n},{names("T", few).join(";")}") }
+      }
     }
     "parts_lists.csv" => {
       lines.push("style,position,first_size,last_size,widths,part")
       for row in @listed {
+        sizes = "{labels[row.style][row.first]},{labels[row.style][row.last]}"
         widths = if row.widths.size == 2 { "*" } else { "W{row.widths[0]}" }
-        lines.push(
-          "S,X{row.position},{us_sizes[row.first]},{us_sizes[row.last]},{widths},P{row.part}"
-        )
+        lines.push("S{row.style},X{row.position},{sizes},{widths},P{row.part}")
       }
     }
     "fits.csv" => {
       lines.push(
         "style,fit,first_position,first_dimension,second_position,second_dimension,min_mm,max_mm"
       )
-      for n, t in @tolerances {
-        lines.push("S,J{n},X{t.first},length,X{t.second},length,{t.min},{t.max}")
+      for t in @tolerances {
+        ends = [t.first, t.second].map(end => "X{end.position},{dimension_names[end.dimension]}")
+        lines.push("S{t.style},J{t.number},{ends.join(",")},{cell("", t.min)},{cell("", t.max)}")
       }
     }
     "order.csv" => {
       lines.push("style,factory,scale,size,width,pairs")
-      for (v, pairs) in @order {
-        lines.push("S,F{v.factory},{scale_name(v)},{label(v)},W{v.width},{pairs}")
-      }
+      for (variant, pairs) in @order { lines.push("{order_cells(variant)},{pairs}") }
     }
     else => panic("the model has no such file")
   }
@@ -149,43 +203,58 @@ pub fn World.file(self, name: Str) -> Text {
   lines.join("\n")
 }
 
-fn World.parts_at(self, position: Int, size: Int, width: Int) -> List<Int> {
+// The sizes in the style's scale that the tables give for this one.
+fn World.built_sizes(self, variant: Variant) -> List<Int> {
+  if variant.scale == variant.style { return [variant.size] }
+  var sizes = List<Int>()
+  for entry in @entries {
+    if entry.from_scale == variant.scale and entry.from == variant.size {
+      sizes.push_unique(entry.to)
+    }
+  }
+
+  sizes.sorted()
+}
+
+fn World.parts_at(self, style: Int, position: Int, size: Int, width: Int) -> List<Int> {
   var found = List<Int>()
   for row in @listed {
-    if row.position == position and row.first <= size <= row.last and row.widths.has(width) {
+    if row.style == style
+        and row.position == position
+        and row.first <= size <= row.last
+        and row.widths.has(width) {
       found.push_unique(row.part)
     }
   }
 
-  found
+  found.sorted()
 }
 
-fn World.has_shared_mold(self, position: Int, part: Int) -> Bool {
-  mold = @made[part].mold else return false
-  var uses = 0
-  for size in 0..us_sizes.size {
+// Each size and width that the part's mold serves in this position.
+fn World.mold_uses(self, style: Int, position: Int, part: Int) -> List<(Int, Int)> {
+  mold = @made[part].mold else return []
+  var uses = List<(Int, Int)>()
+  for size in 0..labels[style].size {
     for width in 0..2 {
-      if @parts_at(position, size, width).any(p => p < part_count and @made[p].mold == mold) {
-        uses += 1
+      if @parts_at(style, position, size, width)
+          .any(p => p < part_count and @made[p].mold == mold) {
+        uses.push((size, width))
       }
     }
   }
 
-  uses > 1
+  uses
 }
 
 fn World.problems(self, variant: Variant) -> List<Text> {
-  var sizes = List<Int>()
-  if not variant.is_eu { sizes.push(variant.size) }
-  for (eu, us) in @eu_to_us {
-    if variant.is_eu and eu == variant.size { sizes.push_unique(us) }
-  }
-
-  [size] = sizes else return ["unconverted "]
+  if variant.style == unknown { return ["unknown_style "] }
+  if variant.size == stray_size { return ["unknown_size "] }
+  if variant.width == unknown { return ["unknown_width "] }
+  [size] = @built_sizes(variant) else return ["unconverted "]
 
   var found = List<Text>(), filled = Map<Int, Int>()
   for position in 0..3 {
-    match @parts_at(position, size, variant.width) {
+    match @parts_at(variant.style, position, size, variant.width) {
       [] => if position != 2 { found.push("missing_part X{position}") }
       [part] if part == part_count => found.push("missing_part X{position}")
       [part] => filled[position] = part
@@ -193,28 +262,30 @@ fn World.problems(self, variant: Variant) -> List<Text> {
     }
   }
 
-  for position, part in filled {
-    for need in [@made[part].mold, @made[part].die] {
-      if need is some(tool) and not @tools[variant.factory].has(tool) {
-        found.push_unique("missing_tooling X{position}")
-      }
-    }
+  for t in @tolerances.filter(t => t.style == variant.style) {
+    a = filled.get(t.first.position) else continue
+    b = filled.get(t.second.position) else continue
+    if @fit_problem(t, a, b) is some(problem) { found.push(problem) }
   }
 
-  for n, t in @tolerances {
-    a = filled.get(t.first) else continue
-    b = filled.get(t.second) else continue
-    if @made[a].length is some(x) and @made[b].length is some(y) {
-      is_shared = @has_shared_mold(t.first, a) or @has_shared_mold(t.second, b)
-      if not t.min <= x - y <= t.max {
-        found.push("{if is_shared { "shared_mold" } else { "misfit" }} J{n}")
-      }
-    } else {
-      found.push("unmeasured J{n}")
-    }
+  if variant.factory == unknown { return found + ["unknown_factory "] }
+  for position, part in filled {
+    var needs = copy @made[part].dies
+    if @made[part].mold is some(mold) and not needs.has(mold) { needs.insert(0, mold) }
+    lacking = needs.filter(tool => not @tools[variant.factory].has(tool))
+    if not lacking.is_empty() { found.push("missing_tooling X{position}") }
   }
 
   found
+}
+
+fn World.fit_problem(self, t: Tolerance, a: Int, b: Int) -> Text? {
+  (some(x), some(y)) = (@made[a].measures[t.first.dimension], @made[b].measures[t.second.dimension])
+    else return "unmeasured J{t.number}"
+  if (t.min else -99) <= x - y <= (t.max else 99) { return none }
+  is_shared = @mold_uses(t.style, t.first.position, a).size > 1
+    or @mold_uses(t.style, t.second.position, b).size > 1
+  "{if is_shared { "shared_mold" } else { "misfit" }} J{t.number}"
 }
 
 pub fn World.ordered_pairs(self) -> Int { @order.sum(line => line.1) }
@@ -243,9 +314,8 @@ pub fn World.failures(self) -> List<Text> {
         pairs += @pairs_with(last, problem)
       }
 
-      lines.push_unique(
-        "F{first.factory} W{first.width} {scale_name(first)} {label(first)}-{label(last)} {problem} {pairs}"
-      )
+      group = "S{first.style} F{first.factory} W{first.width} {scale_names[first.scale]}"
+      lines.push_unique("{group} {label(first)}-{label(last)} {problem} {pairs}")
     }
   }
 

@@ -1,6 +1,7 @@
 import ./catalog_files
 import ./model { World }
 import ./order_file
+import ./problems { Kind }
 import ./sheets { BadInput, Sheet }
 
 fn report_on(world: World, order_text: Str) -> Report {
@@ -12,7 +13,8 @@ test "from the files to the report, the checker agrees with a plain model" (seed
   world = World(seed)
   found = report_on(world, world.file("order.csv"))
   lines = found.failures.map(f => {
-    "{f.factory} {f.width} {f.scale} {f.first_size}-{f.last_size} {f.kind.name} {f.subject else ""} {f.pairs}"
+    group = "{f.style} {f.factory} {f.width} {f.scale}"
+    "{group} {f.first_size}-{f.last_size} {f.kind.name} {f.subject else ""} {f.pairs}"
   })
 
   expect lines.sorted() == world.failures()
@@ -28,7 +30,7 @@ test "the report doesn't depend on the order of the order's lines" (seed: u64) {
   expect report_on(world, reversed).as_text() == report_on(world, text).as_text()
 }
 
-test "the model's worlds have shoes that pass, and each kind of fault that it models" {
+test "the model's worlds have shoes that pass, and every kind of fault" {
   var kinds = Set<Text>(), passed = 0
   for seed in 0..30 {
     world = World(u64(seed))
@@ -38,10 +40,7 @@ test "the model's worlds have shoes that pass, and each kind of fault that it mo
   }
 
   expect passed > 1000
-  expect kinds.keys().sorted() == [
-    "misfit", "missing_part", "missing_tooling", "several_parts", "shared_mold", "unconverted",
-    "unmeasured",
-  ]
+  expect kinds.keys().sorted() == Kind.all.map(kind => "{kind.name}").sorted()
 }
 
 const file_names: List<Text> = [

@@ -246,19 +246,65 @@ fn World.mold_uses(self, style: Int, position: Int, part: Int) -> List<(Int, Int
   uses
 }
 
-fn World.problems(self, variant: Variant) -> List<Text> {
-  if variant.style == unknown { return ["unknown_style "] }
-  if variant.size == stray_size { return ["unknown_size "] }
-  if variant.width == unknown { return ["unknown_width "] }
-  [size] = @built_sizes(variant) else return ["unconverted "]
+// In the order in which they're reported.
+table Trouble     | title: Str {
+  unknown_style   | "unknown style"
+  unknown_size    | "unknown size"
+  unknown_width   | "unknown width"
+  unconverted     | "size not converted"
+  missing_part    | "missing part"
+  several_parts   | "more than one part"
+  shared_mold     | "shared mold mismatch"
+  misfit          | "parts don't fit"
+  unmeasured      | "fit can't be tested"
+  unknown_factory | "unknown factory"
+  missing_tooling | "missing tooling"
+}
 
-  var found = List<Text>(), filled = Map<Int, Int>()
+data Finding { kind: Trouble, subject: Text = "", words: Text, notes: List<Text> = [] }
+
+fn size_name(scale: Int, size: Int) -> Text { "{scale_names[scale]} {labels[scale][size]}" }
+
+fn span(first: Variant, last: Variant) -> Text {
+  start = "{scale_names[first.scale]} {label(first)}"
+  if first == last { start } else { "{start} to {label(last)}" }
+}
+
+// Why the shoe has no place in a parts list, if it has none.
+fn World.placement_problem(self, variant: Variant) -> Finding? {
+  if variant.style == unknown {
+    return Finding { kind: :unknown_style, words: "S2 isn't in styles.csv" }
+  }
+
+  if variant.size == stray_size {
+    return Finding { kind: :unknown_size, words: "{span(variant, variant)} isn't in sizes.csv" }
+  }
+
+  if variant.width == unknown {
+    return Finding { kind: :unknown_width, words: "S{variant.style} is only made in W0, W1" }
+  }
+
+  given = @built_sizes(variant).map(size => size_name(variant.style, size))
+  if given.size == 1 { return none }
+  what = if given.is_empty() { "no {scale_names[variant.style]} size" } else { given.join(" and ") }
+  Finding { kind: :unconverted, words: "conversions.csv gives {what}" }
+}
+
+fn World.problems(self, variant: Variant) -> List<Finding> {
+  if @placement_problem(variant) is some(problem) { return [problem] }
+  size = @built_sizes(variant)[0]
+
+  var found = List<Finding>(), filled = Map<Int, Int>()
   for position in 0..3 {
-    match @parts_at(variant.style, position, size, variant.width) {
-      [] => if position != 2 { found.push("missing_part X{position}") }
-      [part] if part == part_count => found.push("missing_part X{position}")
+    subject = "X{position}"
+    listed = @parts_at(variant.style, position, size, variant.width)
+    words = "the parts list names {if listed.is_empty() { "none" } else { names("P", listed).join(" and ") }}"
+    match listed {
+      [] => if position != 2 { found.push(Finding { kind: :missing_part, subject, words }) }
+      [part] if part == part_count =>
+        found.push(Finding { kind: :missing_part, subject, words: "P5 isn't in parts.csv" })
       [part] => filled[position] = part
-      else => found.push("several_parts X{position}")
+      else => found.push(Finding { kind: :several_parts, subject, words })
     }
   }
 
@@ -268,24 +314,67 @@ fn World.problems(self, variant: Variant) -> List<Text> {
     if @fit_problem(t, a, b) is some(problem) { found.push(problem) }
   }
 
-  if variant.factory == unknown { return found + ["unknown_factory "] }
+  if variant.factory == unknown {
+    return found + [Finding { kind: :unknown_factory, words: "F2 isn't in factories.csv" }]
+  }
+
   for position, part in filled {
     var needs = copy @made[part].dies
     if @made[part].mold is some(mold) and not needs.has(mold) { needs.insert(0, mold) }
     lacking = needs.filter(tool => not @tools[variant.factory].has(tool))
-    if not lacking.is_empty() { found.push("missing_tooling X{position}") }
+    if lacking.is_empty() { continue }
+    words = "F{variant.factory} lacks {names("T", lacking).join(" and ")}, for P{part}"
+    found.push(Finding { kind: :missing_tooling, subject: "X{position}", words })
   }
 
   found
 }
 
-fn World.fit_problem(self, t: Tolerance, a: Int, b: Int) -> Text? {
-  (some(x), some(y)) = (@made[a].measures[t.first.dimension], @made[b].measures[t.second.dimension])
-    else return "unmeasured J{t.number}"
-  if (t.min else -99) <= x - y <= (t.max else 99) { return none }
-  is_shared = @mold_uses(t.style, t.first.position, a).size > 1
-    or @mold_uses(t.style, t.second.position, b).size > 1
-  "{if is_shared { "shared_mold" } else { "misfit" }} J{t.number}"
+fn World.fit_problem(self, t: Tolerance, a: Int, b: Int) -> Finding? {
+  subject = "J{t.number}"
+  var values = List<Int>(), measured = List<Text>(), lacking = List<Text>(), notes = List<Text>()
+  for (end, part) in [(t.first, a), (t.second, b)] {
+    dimension = dimension_names[end.dimension]
+    if @made[part].measures[end.dimension] is some(mm) {
+      values.push(mm)
+      measured.push("P{part} {dimension} 27{mm}.1")
+    } else {
+      lacking.push("P{part} has no {dimension}")
+    }
+
+    if @sharing_note(t.style, end.position, part) is some(note) { notes.push_unique(note) }
+  }
+
+  [x, y] = values else return Finding { kind: :unmeasured, subject, words: lacking.join(", and ") }
+  (least, most) = (t.min else -99, t.max else 99)
+  if least <= x - y <= most { return none }
+  allowed = if t.min is none {
+    "at most {most}"
+  } else if t.max is none {
+    "at least {least}"
+  } else {
+    "{least} to {most}"
+  }
+
+  words = "{measured.join(" - ")} = {x - y} mm, but must be {allowed}"
+  Finding { kind: if notes.is_empty() { :misfit } else { :shared_mold }, subject, words, notes }
+}
+
+fn World.sharing_note(self, style: Int, position: Int, part: Int) -> Text? {
+  uses = @mold_uses(style, position, part)
+  if uses.size < 2 { return none }
+  sizes = Set.of(uses.map(use => use.0)).keys()
+  var spans = List<Text>()
+  for size in sizes {
+    if not sizes.has(size - 1) {
+      spans.push(size_name(style, size))
+    } else if not sizes.has(size + 1) {
+      spans[spans.size - 1] += " to {labels[style][size]}"
+    }
+  }
+
+  widths = names("W", Set.of(uses.map(use => use.1)).keys().sorted())
+  "{cell("T", @made[part].mold)} serves {spans.join(", ")} in {widths.join(", ")}"
 }
 
 pub fn World.ordered_pairs(self) -> Int { @order.sum(line => line.1) }
@@ -294,30 +383,88 @@ pub fn World.affected_pairs(self) -> Int {
   @order.filter(line => not @problems(line.0).is_empty()).sum(line => line.1)
 }
 
-fn World.pairs_with(self, variant: Variant, problem: Str) -> Int {
-  pairs = @order.filter(line => line.0 == variant).sum(line => line.1)
-  if pairs > 0 and @problems(variant).has(problem) { pairs } else { 0 }
+fn World.pairs_of(self, variant: Variant) -> Int {
+  @order.filter(line => line.0 == variant).sum(line => line.1)
 }
 
-// One line for each range, found by walking up from each size that starts one.
-pub fn World.failures(self) -> List<Text> {
-  var lines = List<Text>()
-  for (first, _) in @order {
-    for problem in @problems(first) {
-      var pairs = @pairs_with(first, problem), last = first
-      if pairs == 0 or @pairs_with(Variant { ..first, size: first.size - 1 }, problem) > 0 {
-        continue
-      }
+// Each shoe that has any pairs, in the order in which it was first ordered.
+fn World.shoes(self) -> List<Variant> {
+  Set.of(@order.filter(line => line.1 > 0).map(line => line.0)).keys()
+}
 
-      while @pairs_with(Variant { ..last, size: last.size + 1 }, problem) > 0 {
-        last.size += 1
-        pairs += @pairs_with(last, problem)
-      }
+// The problem of this kind and subject in another size, if that was ordered and has one.
+fn World.in_size(self, variant: Variant, size: Int, like: Finding) -> (Variant, Finding)? {
+  other = Variant { ..variant, size }
+  if @pairs_of(other) == 0 { return none }
+  (other, try @problems(other).first_where(p => p.kind == like.kind and p.subject == like.subject))
+}
 
-      group = "S{first.style} F{first.factory} W{first.width} {scale_names[first.scale]}"
-      lines.push_unique("{group} {label(first)}-{label(last)} {problem} {pairs}")
+// The sizes of each range, found by walking up from each size that starts one.
+fn World.runs(self) -> List<List<(Variant, Finding)>> {
+  var runs = List<List<(Variant, Finding)>>()
+  for first in @shoes()
+      .sorted_by(v => ((v.style, v.factory, v.width), scale_names[v.scale], v.size)) {
+    for problem in @problems(first).sorted_by(p => (Int(p.kind), p.subject[..])) {
+      if @in_size(first, first.size - 1, problem) is not none { continue }
+      var run = List<(Variant, Finding)>()
+      while @in_size(first, first.size + run.size, problem) is some(next) { run.push(next) }
+      runs.push(run)
     }
   }
 
+  runs
+}
+
+// One line for each range.
+pub fn World.failures(self) -> List<Text> {
+  lines = @runs().map(run => {
+    (first, problem) = run[0]
+    group = "S{first.style} F{first.factory} W{first.width} {scale_names[first.scale]}"
+    sizes = "{label(first)}-{label(run[run.size - 1].0)}"
+    "{group} {sizes} {problem.kind.name} {problem.subject} {run.sum(each => @pairs_of(each.0))}"
+  })
+
   lines.sorted()
+}
+
+// All that `check` prints.
+pub fn World.report(self) -> Text {
+  var text = "", last_heading = ""
+  for run in @runs() {
+    (first, problem) = run[0]
+    heading = "S{first.style} at F{first.factory}, width W{first.width}\n"
+    if heading != last_heading {
+      text.add(if text.is_empty() { heading } else { "\n{heading}" })
+    }
+
+    last_heading = heading
+    pairs = run.sum(each => @pairs_of(each.0)).with_noun("pair")
+    subject = if problem.subject.is_empty() { "" } else { " ({problem.subject})" }
+    text.add("  {span(first, run[run.size - 1].0)}, {pairs}: {problem.kind.title}{subject}\n")
+    for alike in run.chunks_by(each => each.1) { text.add(@detail(alike, alike.size == run.size)) }
+  }
+
+  if not text.is_empty() { text.add("\n") }
+  text + "Affected: {@affected_pairs().with_commas()} of {@ordered_pairs().with_noun("pair")}\n"
+}
+
+fn World.detail(self, alike: [(Variant, Finding)], is_whole_range: Bool) -> Text {
+  (first, problem) = alike[0]
+  var built = List<Text>()
+  for (variant, _) in alike {
+    if variant.scale != variant.style and @placement_problem(variant) is none {
+      built.push_unique(size_name(variant.style, @built_sizes(variant)[0]))
+    }
+  }
+
+  sizes = span(first, alike[alike.size - 1].0)
+  lead = if not built.is_empty() {
+    "{sizes}, built as {built.join(", ")}: "
+  } else if is_whole_range {
+    ""
+  } else {
+    "{sizes}: "
+  }
+
+  "      {lead}{problem.words}\n" + problem.notes.map(note => "        {note}\n").join("")
 }

@@ -20,6 +20,7 @@ test "from the files to the report, the checker agrees with a plain model" (seed
   expect lines.sorted() == world.failures()
   expect found.ordered_pairs == world.ordered_pairs()
   expect found.affected_pairs == world.affected_pairs()
+  expect found.as_text() == world.report()
 }
 
 test "the report doesn't depend on the order of the order's lines" (seed: u64) {

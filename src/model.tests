@@ -468,3 +468,31 @@ fn World.detail(self, alike: [(Variant, Finding)], is_whole_range: Bool) -> Text
 
   "      {lead}{problem.words}\n" + problem.notes.map(note => "        {note}\n").join("")
 }
+
+// The rows that `expand` prints, with no quotes.
+pub fn World.expansion(self) -> List<Text> {
+  var lines: List<Text> = ["style,factory,scale,size,width,pairs,built_size,position,part,status"]
+  for variant in @shoes() {
+    shoe = "{order_cells(variant)},{@pairs_of(variant)}"
+    if @placement_problem(variant) is not none {
+      lines.push("{shoe},,,,unresolved")
+      continue
+    }
+
+    size = @built_sizes(variant)[0]
+    for position in 0..3 {
+      listed = @parts_at(variant.style, position, size, variant.width)
+      status = match listed {
+        [] => if position == 2 { "not_used" } else { "missing_part" }
+        [part] => if part == part_count { "missing_part" } else { "ok" }
+        else => "several_parts"
+      }
+
+      lines.push(
+        "{shoe},{size_name(variant.style, size)},X{position},{names("P", listed).join(";")},{status}"
+      )
+    }
+  }
+
+  lines
+}

@@ -1,6 +1,7 @@
 // The command line. This is the only module that reads files or prints.
 import cli
 import io
+import json
 import system
 import ./catalog { Catalog }
 import ./catalog_files
@@ -42,6 +43,7 @@ fn read_inputs(catalog_folder: cli.File, order: cli.File) -> (Catalog, Order) {
 
 fn check(catalog: Catalog, order: Order, options: CheckOptions) -> (Text, Exit) {
   claim result.1 == if order.can_be_built(catalog) { :success } else { :pairs_affected }
+  claim if options.json { json.means(result.0, report.of(catalog, order)) }
 
   found = report.of(catalog, order)
   output = if options.json { found.as_json() } else { found.as_text() }
@@ -75,6 +77,11 @@ fn main() -> u8 {
   claim if result <= 1 {
     not is_check_asked()
       or any read_inputs(_, _) returned inputs { (result == 0) == inputs.1.can_be_built(inputs.0) }
+  }
+
+  // Neither code is given for a report that was cut short, or that wasn't this run's.
+  claim if result <= 1 {
+    not is_check_asked() or any check(_, _, _) returned outcome { io.printed() == outcome.0.bytes }
   }
 
   options = cli.read<Options>("shoeparts") catch e { return cli.report(e) }

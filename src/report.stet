@@ -33,7 +33,11 @@ pub fn of(catalog: Catalog, order: Order) -> Report {
   }
 }
 
-pub fn Report.as_json(self) -> Text { json.encode(self) + "\n" }
+pub fn Report.as_json(self) -> Text {
+  claim json.means(result, self)
+
+  json.encode(self) + "\n"
+}
 
 pub fn Report.as_text(self) -> Text {
   var text = ""

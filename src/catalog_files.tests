@@ -98,3 +98,15 @@ test "a fit needs its own name, two positions and sensible limits" {
   expect refusal("fits.csv", "boot,x,sole,a,last,b,2,1") == "min_mm is more than max_mm"
   expect refusal("fits.csv", "boot,x,sole,a,last,b,1,1") == "accepted"
 }
+
+test "a name from another file has to match in case" {
+  expect refusal("conversions.csv", "EU,31,US,13k") == "size US 13k isn't in sizes.csv"
+  expect refusal("conversions.csv", "eu,31,US,1") == "scale eu isn't in sizes.csv"
+  expect refusal("dimensions.csv", "s,girth,1") == "part s isn't in parts.csv"
+  expect refusal("parts_lists.csv", "boot,sole,1,2,m,S") == "boot has no width m in styles.csv"
+}
+
+test "a list keeps every name, in order, however long it is" {
+  tools = List.filled_by(1000, n => "die {1000 - n}")
+  expect read_with("parts.csv", "U,,{tools.join(" ; ")}").parts["U"].other_tools == tools
+}

@@ -56,3 +56,13 @@ test "a range lists each different detail, with the sizes that it was converted 
     },
   ]
 }
+
+test "a range of the most pairs that can be counted has them all" {
+  expect summary(["Clog,Porto,US,8,D,{Int.max_value() - 1}", "Clog,Porto,US,8.5,D,1"])
+    == ["D US 8-8.5 unknown_style {Int.max_value()}"]
+}
+
+test "a stray size never joins the smallest size of its scale" {
+  expect summary(["Clog,Porto,US,7.5,D,1", "Clog,Porto,US,8,D,2", "Clog,Porto,US,8.5,D,4"])
+    == ["D US 8-8.5 unknown_style 6", "D US 7.5-7.5 unknown_style 1"]
+}

@@ -107,3 +107,25 @@ test "input that can't be used exits with 2, and says where" with scenarios {
     expect run_command("expand catalog").exit_code == 2
   })
 }
+
+test "a file that isn't UTF-8 is refused, since its names could run together" with scenarios {
+  with_example(() => {
+    latin_1: List<u8> = [0xf3]
+    write_file("order.csv", concat([
+      "style,factory,scale,size,width,pairs\nTrail,Le",
+      latin_1,
+      "n,US,8,D,1",
+    ]))
+    expect run_command("check catalog order.csv")
+      == CommandResult { exit_code: 2, stderr: "shoeparts: order.csv: it isn't UTF-8 text\n" }
+  })
+}
+
+test "expand prints just its header for an empty order" with scenarios {
+  with_example(() => {
+    write_order([])
+    expect run_command("expand catalog order.csv") == CommandResult {
+      stdout: "style,factory,scale,size,width,pairs,built_size,position,part,status\n",
+    }
+  })
+}

@@ -36,3 +36,30 @@ test "a bad row is refused with its line" {
   expect refusal(header + "boot,Porto,US,9,D,9223372036854775807\n".repeat(2))
     == "3: the order has too many pairs to count"
 }
+
+test "a row that lacks any one cell is refused, and never skipped" {
+  at = each(0..6)
+  var cells: List<Text> = ["boot", "Porto", "US", "9", "D", "1"]
+  cells[at] = ""
+  expect refusal(header + cells.join(",")).starts_with("2: {header.trim().split(',').list()[at]}: ")
+}
+
+test "a file whose rows or columns could be misread is refused" {
+  noted = "style,factory,scale,size,width,pairs,note"
+  expect refusal("{header.trim()},Pairs\nboot,Porto,US,9,D,0,7")
+    == "1: two columns have the same name"
+  expect refusal("{noted}\rboot,Porto,US,9,D,7,\r") == "1: a CR isn't followed by an LF"
+  expect refusal("{noted}\nboot,Porto,US,9,D,7,\"rush\nboot,Porto,US,10,D,7,")
+    == "2: a quote isn't closed"
+}
+
+test "names that only look alike are different shoes" {
+  order = read_text(
+    header
+      + [
+        "boot,Porto,US,9,D,1", "Boot,Porto,US,9,D,2", "boot,porto,US,9,D,3", "boot,Porto,us,9,D,4",
+        "boot,Porto,US,9.0,D,5", "boot,Porto,US,09,D,6", "boot,Porto,US,9,d,7",
+      ].join("\n")
+  )
+  expect order.shoes.values() == [1, 2, 3, 4, 5, 6, 7]
+}

@@ -88,3 +88,18 @@ test "a mold is shared if any of its parts serves another size or width" {
   expect with_short_shank("Trail,shank,9,9,D,K2")
     == ["shared_mold {sum}; MOLD-K serves US 8, US 9 in D"]
 }
+
+test "a mold that both parts come from is noted once" {
+  expect problems_of(trail("8"), [
+    ("fits.csv", "Trail,self,outsole,cavity_length,outsole,cavity_length,1,"),
+  ])
+    == [
+      "shared_mold [self] SOLE-8 cavity_length 273 - SOLE-8 cavity_length 273 = 0 mm, "
+        + "but must be at least 1; MOLD-8 serves US 8 to 8.5 in D, 2E",
+    ]
+}
+
+test "a mold isn't shared by its use in another position" {
+  sum = "[reach] LAST-8-D length 268 - K1 length 68 = 200 mm, but must be at most 150"
+  expect with_short_shank("Trail,insole,10,10,2E,K2") == ["misfit {sum}"]
+}

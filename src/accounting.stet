@@ -90,10 +90,6 @@ pub proof fn join(catalog: Catalog, order: Order, a: [Failure], b: [Failure]) {
     is_reported(catalog, a + b, complaint)
       == (is_reported(catalog, a, complaint) or is_reported(catalog, b, complaint))
   }
-
-  prove every x in a {
-    every y in b { not overlap(catalog, x, y) and not overlap(catalog, y, x) }
-  }
 }
 
 pub proof fn names_the_failed(

@@ -83,7 +83,6 @@ fn of_topic(catalog: Catalog, topic: Topic, found: Hits, order: ProofOnly<Order>
 
   var pairs = List.filled(labels.size, 0)
   for size, hit in found {
-    invariant pairs.size == labels.size
     invariant every key in 0..pairs.size {
       pairs[key] == if found.has(key) and not _rest.has(key) { found[key].pairs } else { 0 }
     }

@@ -90,7 +90,6 @@ pub fn by_topic(
 
   var found = Map<Topic, Hits>()
   for at, each in failed {
-    invariant are_in_place(catalog, order, found)
     invariant every complaint: Complaint {
       has_hit(catalog, found, complaint)
         == (any done in failed[..at] { done.shoe == complaint.shoe }

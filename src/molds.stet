@@ -57,7 +57,6 @@ fn cover_several_fittings(rows: [Row]) -> Bool {
 
   head = rows.first() else return false
   one = Fitting { size: head.first, width: head.widths[0] }
-  prove is_covered(rows, one)
   prove every row in rows {
     every width in row.widths {
       is_covered(rows, Fitting { size: row.first, width })

@@ -71,7 +71,6 @@ pub fn Order.check(self, catalog: Catalog) -> Verdict {
   var failed = List<FailedShoe>(), affected_pairs = 0
   for shoe, pairs in @shoes {
     invariant every each in failed { not _rest.has(each.shoe) }
-    invariant failed.all_distinct(each => each.shoe)
 
     found = faults.of_shoe(catalog, shoe)
     if found.is_empty() { continue }

@@ -183,7 +183,6 @@ fn shared_molds(catalog: Catalog, style: Style, joint: Joint) -> List<Text> {
 
   var notes = List<Text>()
   sides = sides_of(style, joint)
-  prove sides.size == 2 and sides[0].part == joint.first_part and sides[1].part == joint.second_part
   for at, side in sides {
     invariant notes.is_empty() == every done in sides[..at] {
       not has_shared_mold(catalog, style.positions[done.measure.position], done.part)

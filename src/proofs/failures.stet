@@ -66,8 +66,6 @@ proof fn keys_are_labels(catalog: Catalog, topic: Topic) {
         and complaint_at(topic, complaint.shoe.size) == complaint
     }
   }
-
-  if catalog.scales.get(topic.scale) is some(scale) { sizes.labels_have_their_ranks(scale) }
 }
 
 proof fn hits_are_pairs(catalog: Catalog, order: Order, topic: Topic, found: Hits, pairs: [Int]) {
@@ -84,8 +82,6 @@ proof fn hits_are_pairs(catalog: Catalog, order: Order, topic: Topic, found: Hit
 proof fn sizes_are_labels(catalog: Catalog, topic: Topic, range: Range, made: Failure) {
   require is_made_from(topic, labels_of(catalog, topic), range, made), range.first <= range.last
   claim sizes_of(catalog, made) == labels_of(catalog, topic)[range.first..range.last + 1]
-
-  if catalog.scales.get(topic.scale) is some(scale) { sizes.labels_have_their_ranks(scale) }
 }
 
 proof fn run_is_true_range(

@@ -6,8 +6,9 @@ SPEC.md is a brief, so these were decided without the owner.
 - **May a conversion be read backward, or chained through a third scale?** Decided no. Tables round,
   so either would be a guess. Each direction that an order needs has to be supplied.
 - **What is a mismatched shared mold?** Decided: a fit that fails where one of the two parts comes
-  from a mold that serves more than one size or width of that style. Two parts from one mold may
-  have different dimensions, as they would after trimming.
+  from a mold that serves more than one size or width in that position of the style. Its use in
+  another position or style doesn't count. Two parts from one mold may have different dimensions, as
+  they would after trimming.
 - **Do widths convert?** Decided no. An order has to use the style's own names for its widths.
 - **May one factory borrow another's tools, and does capacity matter?** Decided no. The factory on
   an order line needs every tool of every part of that shoe, and one of each is enough.
@@ -21,6 +22,8 @@ SPEC.md is a brief, so these were decided without the owner.
 5. A shoe that can be built is never reported.
 6. A pair with several faults counts once in the total of affected pairs, and no pair is lost.
 7. A reported range holds only sizes that have the fault, and its pairs are those of its sizes.
+8. Each fault of an ordered shoe is in exactly one range, and names what's really at fault.
+9. `check` exits with 0 only if every ordered pair can be built.
 
 ## Other rules
 - An order's unknown style, factory, scale, size or width is a failure with its pairs, and not an
@@ -35,6 +38,8 @@ SPEC.md is a brief, so these were decided without the owner.
   that position may bring other faults to light.
 - A range is in the scale of the order, and is for one style, factory and width. A size that wasn't
   ordered ends it, as one that passed does.
+- What a shared mold serves is given as its sizes and then its widths, even if it doesn't serve each
+  of those sizes in each of those widths.
 - Names match exactly, including their case, apart from spaces around them. Column names may be in
   any case and order, and other columns are ignored. Files are UTF-8, with commas between cells.
 - A line of `expand` has the status `ok`, `not_used` (an optional position with no part),

@@ -45,20 +45,50 @@ A fit that fails is a *shared mold mismatch* if either part's mold serves more t
 width in that position of the style. NOTES.md has the finer rules.
 
 ## What's proved, and what's tested
-These are proved for every catalog and order, once they've been read from their files:
-- A shoe has no faults exactly when all of this holds (src/buildable.stet spells it out):
+The proofs start from the catalog and the order once they've been read from their files, and hold
+for any of those. They're about runs that finish: that the program never crashes is only tested.
+
+**Proved of each shoe**
+- It has no faults exactly when all of this holds (src/buildable.stet spells it out):
   - Its style is made in its width, and its size is in the style's scale or the tables convert it
     to just one size there.
   - Each required position has exactly one part, each optional one has at most one, and those parts
     exist.
   - Each fit between those parts can be measured, and is within its limits.
   - Its factory is known, and has each part's mold and other tools.
-- The total of affected pairs is the sum of the pairs of the shoes that have faults, each counted
-  once. It's never more than the pairs ordered.
-- Given the affected pairs in each size, every affected size goes into exactly one range, a range
-  holds no other size, and its pairs are the sum of its sizes'.
+- Each fault that's found is true of it, down to the position, fit, parts, gap or tools, and none is
+  left out or found twice (src/blame.stet). As NOTES.md says, some faults keep others from being
+  tested.
+- A gap that's out of its limits is a shared mold mismatch exactly when the mold of either part
+  serves more than one size or width in that part's position.
 
-The rest is only tested: reading the files, naming each fault, telling shared molds from other
-misfits, sorting faults by kind and size before they're joined into ranges, the printed text and
-JSON, the exit codes and `expand`. The tests compare the ranges and totals with a plain model's on
-random catalogs, and run the built program on an order of 120,000 lines.
+**Proved of `check`**
+- The ranges take in every ordered shoe that can't be built, and no other shoe.
+- Each fault of each ordered shoe is in exactly one range, which has its kind and its position or
+  fit (src/accounting.stet).
+- Every size in a range was ordered and has that fault, and the range's pairs are those ordered in
+  its sizes. A range is as long as it can be.
+- The total of affected pairs is the sum of the pairs of the shoes that can't be built, each counted
+  once. It's never more than the pairs ordered.
+- An exit code of 0 means that every pair can be built, and 1 that some can't. Either means that
+  the whole output was printed. (`--help` checks nothing, and exits with 0.)
+- The JSON stands for the same report, with nothing lost or changed.
+
+**Proved of `expand`**, before its lines are written as CSV
+- A shoe has one line for each position of its style, with the parts that are listed for it and the
+  right status. That's `ok` exactly when the position has one part, which exists.
+- A shoe gets a single `unresolved` line exactly when its style, size or width can't be resolved.
+
+**Checked at run time,** as the catalog is built: a scale's sizes differ, a parts list row covers at
+least one size and width, and a fit names positions of its style.
+
+**Only tested**
+- Reading the command line and the files, refusing bad input, and the exit codes 2 and 3.
+- The details under a range: their words, their sizes, what those convert to, and what a shared mold
+  serves. So the right part or tool is proved to be found, but only tested to be printed.
+- The order of the ranges, and the layout of the text report.
+- `expand`'s CSV, its `built_size` and `pairs`, and that it goes through every shoe.
+
+On random files with every kind of fault, the tests compare the whole text report and every cell of
+`expand` with a plain model's. They also feed the checker damaged files, and run the built program
+on an order of 120,000 lines.

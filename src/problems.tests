@@ -89,6 +89,14 @@ test "a mold is shared if any of its parts serves another size or width" {
     == ["shared_mold {sum}; MOLD-K serves US 8, US 9 in D"]
 }
 
+test "a mold isn't said to serve a size in a width that it doesn't" {
+  sum = "[reach] LAST-8-D length 268 - K1 length 68 = 200 mm, but must be at most 150"
+  expect with_short_shank("Trail,shank,9,9,2E,K2")
+    == ["shared_mold {sum}; MOLD-K serves US 8 in D; US 9 in 2E"]
+  expect with_short_shank("Trail,shank,8.5,9,*,K2")
+    == ["shared_mold {sum}; MOLD-K serves US 8 to 9 in D; US 8.5 to 9 in 2E"]
+}
+
 test "a mold that both parts come from is noted once" {
   expect problems_of(trail("8"), [
     ("fits.csv", "Trail,self,outsole,cavity_length,outsole,cavity_length,1,"),

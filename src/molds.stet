@@ -1,10 +1,20 @@
 // Finds the molds that serve more than one size or width.
 import ./catalog { Catalog, Style }
 import ./positions { Fitting, Position, Row, applies }
-import ./ranges
+import ./ranges { Range }
 
 // What a shared mold serves, whether or not it was ordered.
-pub data Sharing { mold: Text, sizes: List<Text>, widths: List<Text> }
+pub data Sharing { mold: Text, blocks: List<Block> }
+
+// Each of these sizes, in each of these widths.
+pub data Block { sizes: List<Range>, widths: List<Text> }
+
+spec fn takes_in(blocks: [Block], fitting: Fitting) -> Bool {
+  any block in blocks {
+    block.widths.has(fitting.width)
+      and any range in block.sizes { range.first <= fitting.size <= range.last }
+  }
+}
 
 // A mold is shared by one part that serves several sizes or widths in a position, or by several
 // parts that come from it.
@@ -28,6 +38,14 @@ pub fn sharing(catalog: Catalog, style: Style, position: Position, part: Str) ->
   claim (result is not none) == has_shared_mold(catalog, position, part)
   claim if result is some(found) { catalog.parts.get(part)?.mold == found.mold }
 
+  // In the style's widths, the mold is said to serve just the shoes that it does.
+  claim if result is some(found) {
+    every fitting: Fitting {
+      takes_in(found.blocks, fitting)
+        == (style.widths.has(fitting.width) and serves(catalog, position, found.mold, fitting))
+    }
+  }
+
   mold = try catalog.parts[part].mold
   rows =
     position.rows.filter(row => catalog.parts.get(row.part) is some(other) and other.mold == mold)
@@ -39,11 +57,8 @@ pub fn sharing(catalog: Catalog, style: Style, position: Position, part: Str) ->
     for size in row.first..=row.last { served[size] = 1 }
   }
 
-  Sharing {
-    mold,
-    sizes: ranges.of(served).map(range => scale.span(range.first, range.last)),
-    widths: style.widths.filter(width => rows.any(row => row.widths.has(width))),
-  }
+  widths = style.widths.filter(width => rows.any(row => row.widths.has(width)))
+  Sharing { mold, blocks: [Block { sizes: ranges.of(served), widths }] }
 }
 
 spec fn is_covered(rows: [Row], fitting: Fitting) -> Bool {

@@ -4,7 +4,7 @@ import ./buildable
 import ./catalog { Catalog, Shoe, Style }
 import ./faults { Fault, Joint }
 import ./fits { Measure }
-import ./molds { has_shared_mold }
+import ./molds { Sharing, has_shared_mold }
 import ./parts { Millimeters }
 import ./sizes { Scale }
 
@@ -190,12 +190,19 @@ fn shared_molds(catalog: Catalog, style: Style, joint: Joint) -> List<Text> {
 
     position = style.positions[side.measure.position]
     sharing = molds.sharing(catalog, style, position, side.part) else continue
-    notes.push_unique(
-      "{sharing.mold} serves {sharing.sizes.join(", ")} in {sharing.widths.join(", ")}"
-    )
+    notes.push_unique(sharing_note(catalog.scales[style.scale], sharing))
   }
 
   notes
+}
+
+fn sharing_note(scale: Scale, sharing: Sharing) -> Text {
+  blocks = sharing.blocks.map(block => {
+    spans = block.sizes.map(range => scale.span(range.first, range.last))
+    "{spans.join(", ")} in {block.widths.join(", ")}"
+  })
+
+  "{sharing.mold} serves {blocks.join("; ")}"
 }
 
 fn number(length: Millimeters) -> Text { length.text().without_trailing_zeros() }

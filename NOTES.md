@@ -38,8 +38,8 @@ SPEC.md is a brief, so these were decided without the owner.
   that position may bring other faults to light.
 - A range is in the scale of the order, and is for one style, factory and width. A size that wasn't
   ordered ends it, as one that passed does.
-- What a shared mold serves is given as its sizes and then its widths, even if it doesn't serve each
-  of those sizes in each of those widths.
+- What a shared mold serves is given for each width, ordered or not, as in `US 8 in B; US 9 in D, 2E`.
+  Widths that have the same sizes are named together.
 - Names match exactly, including their case, apart from spaces around them. Column names may be in
   any case and order, and other columns are ignored. Files are UTF-8, with commas between cells.
 - A line of `expand` has the status `ok`, `not_used` (an optional position with no part),

@@ -60,7 +60,8 @@ for any of those. They're about runs that finish: that the program never crashes
   left out or found twice (src/blame.stet). As NOTES.md says, some faults keep others from being
   tested.
 - A gap that's out of its limits is a shared mold mismatch exactly when the mold of either part
-  serves more than one size or width in that part's position.
+  serves more than one size or width in that part's position. The sizes and widths that are found
+  for that mold are just those that it serves there.
 
 **Proved of `check`**
 - The ranges take in every ordered shoe that can't be built, and no other shoe.
@@ -84,8 +85,8 @@ least one size and width, and a fit names positions of its style.
 
 **Only tested**
 - Reading the command line and the files, refusing bad input, and the exit codes 2 and 3.
-- The details under a range: their words, their sizes, what those convert to, and what a shared mold
-  serves. So the right part or tool is proved to be found, but only tested to be printed.
+- The details under a range: their words, their sizes, and what those convert to. So the right part
+  or tool, or what a shared mold serves, is proved to be found, but only tested to be printed.
 - The order of the ranges, and the layout of the text report.
 - `expand`'s CSV, its `built_size` and `pairs`, and that it goes through every shoe.
 

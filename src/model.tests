@@ -363,7 +363,23 @@ fn World.fit_problem(self, t: Tolerance, a: Int, b: Int) -> Finding? {
 fn World.sharing_note(self, style: Int, position: Int, part: Int) -> Text? {
   uses = @mold_uses(style, position, part)
   if uses.size < 2 { return none }
-  sizes = Set.of(uses.map(use => use.0)).keys()
+  [narrow, wide] = [0, 1].map(width => size_list(style, uses.filter(use => use.1 == width)))
+    else panic("there are two widths")
+  served = if narrow == wide {
+    "{narrow} in W0, W1"
+  } else if wide.is_empty() {
+    "{narrow} in W0"
+  } else if narrow.is_empty() {
+    "{wide} in W1"
+  } else {
+    "{narrow} in W0; {wide} in W1"
+  }
+
+  "{cell("T", @made[part].mold)} serves {served}"
+}
+
+fn size_list(style: Int, uses: [(Int, Int)]) -> Text {
+  sizes = uses.map(use => use.0)
   var spans = List<Text>()
   for size in sizes {
     if not sizes.has(size - 1) {
@@ -373,8 +389,7 @@ fn World.sharing_note(self, style: Int, position: Int, part: Int) -> Text? {
     }
   }
 
-  widths = names("W", Set.of(uses.map(use => use.1)).keys().sorted())
-  "{cell("T", @made[part].mold)} serves {spans.join(", ")} in {widths.join(", ")}"
+  spans.join(", ")
 }
 
 pub fn World.ordered_pairs(self) -> Int { @order.sum(line => line.1) }

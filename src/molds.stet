@@ -2,6 +2,7 @@
 import ./catalog { Catalog, Style }
 import ./positions { Fitting, Position, Row, applies }
 import ./ranges { Range }
+import ./sizes { Rank, Scale }
 
 // What a shared mold serves, whether or not it was ordered.
 pub data Sharing { mold: Text, blocks: List<Block> }
@@ -11,9 +12,12 @@ pub data Block { sizes: List<Range>, widths: List<Text> }
 
 spec fn takes_in(blocks: [Block], fitting: Fitting) -> Bool {
   any block in blocks {
-    block.widths.has(fitting.width)
-      and any range in block.sizes { range.first <= fitting.size <= range.last }
+    block.widths.has(fitting.width) and spans(block.sizes, fitting.size)
   }
+}
+
+spec fn spans(sizes: [Range], size: Rank) -> Bool {
+  any range in sizes { range.first <= size <= range.last }
 }
 
 // A mold is shared by one part that serves several sizes or widths in a position, or by several
@@ -51,14 +55,49 @@ pub fn sharing(catalog: Catalog, style: Style, position: Position, part: Str) ->
     position.rows.filter(row => catalog.parts.get(row.part) is some(other) and other.mold == mold)
   if not cover_several_fittings(rows) { return none }
 
-  scale = catalog.scales[style.scale]
-  var served = List.filled(scale.labels.size, 0)  // 1 for each size that the mold serves
-  for row in rows {
-    for size in row.first..=row.last { served[size] = 1 }
+  Sharing { mold, blocks: blocks_of(rows, catalog.scales[style.scale], style.widths) }
+}
+
+// Widths are put together only if the rows cover the same sizes in each.
+fn blocks_of(rows: [Row], scale: Scale, widths: [Text]) -> List<Block> {
+  claim every fitting: Fitting {
+    takes_in(result, fitting) == (widths.has(fitting.width) and is_covered(rows, fitting))
   }
 
-  widths = style.widths.filter(width => rows.any(row => row.widths.has(width)))
-  Sharing { mold, blocks: [Block { sizes: ranges.of(served), widths }] }
+  var blocks = List<Block>()
+  for at, width in widths {
+    invariant every fitting: Fitting {
+      takes_in(blocks, fitting) == (widths[..at].has(fitting.width) and is_covered(rows, fitting))
+    }
+
+    sizes = sizes_in(rows, scale, width)
+    if blocks.find_where(block => block.sizes == sizes) is some(alike) {
+      blocks[alike].widths.push(width)
+    } else if not sizes.is_empty() {
+      blocks.push(Block { sizes, widths: [width] })
+    }
+  }
+
+  blocks
+}
+
+fn sizes_in(rows: [Row], scale: Scale, width: Text) -> List<Range> {
+  claim every size: Rank {
+    spans(result, size) == is_covered(rows, Fitting { size, width })
+  }
+
+  var served = List.filled(scale.labels.size, 0)  // 1 for each size that a row covers
+  for at, row in rows {
+    invariant every size: Rank {
+      (size < served.size and served[size] > 0) == is_covered(rows[..at], Fitting { size, width })
+    }
+
+    if row.widths.has(width) {
+      for size in row.first..=row.last { served[size] = 1 }
+    }
+  }
+
+  ranges.of(served)
 }
 
 spec fn is_covered(rows: [Row], fitting: Fitting) -> Bool {

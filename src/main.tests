@@ -1,5 +1,5 @@
 // These tests run the real main on a simulated machine that holds the example's files.
-import server/scenarios { CommandResult, read_file, run_command, write_file }
+import server/scenarios { CommandResult, read_file, run_command, start_command, write_file }
 import ./example
 
 const example_order: [u8] = embed "../example/order.csv"
@@ -127,5 +127,15 @@ test "expand prints just its header for an empty order" with scenarios {
     expect run_command("expand catalog order.csv") == CommandResult {
       stdout: "style,factory,scale,size,width,pairs,built_size,position,part,status\n",
     }
+  })
+}
+
+test "output that's lost to a closed pipe exits with 3, quietly" with scenarios {
+  command = each("check", "check --json", "expand")
+  with_example(() => {
+    tool = start_command("{command} catalog order.csv")
+    tool.close_output()
+    expect tool.wait_for_exit(10s) == 3
+    expect tool.stderr() == ""
   })
 }

@@ -45,3 +45,4 @@ SPEC.md is a brief, so these were decided without the owner.
 - A line of `expand` has the status `ok`, `not_used` (an optional position with no part),
   `missing_part` or `several_parts`. A shoe whose style, size or width can't be resolved gets one
   line, `unresolved`. A cell that a spreadsheet would run as a formula gets a `'` before it.
+- Output that's lost to a closed pipe, as with `| head`, exits with 3 and prints no message.

@@ -92,7 +92,8 @@ fn main() -> u8 {
     }
   }
 
-  io.with_stdout(print => print(output)) catch e {
+  io.write_stdout(output) catch e {
+    if e.reason is :closed { return Exit.output_lost.code }  // `| head` deserves no complaint.
     return complain(:output_lost, "the output is incomplete: {e.text()}")
   }
 

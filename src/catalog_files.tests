@@ -110,3 +110,8 @@ test "a list keeps every name, in order, however long it is" {
   tools = List.filled_by(1000, n => "die {1000 - n}")
   expect read_with("parts.csv", "U,,{tools.join(" ; ")}").parts["U"].other_tools == tools
 }
+
+test "a list of molds is refused, and isn't read as one mold that nobody has" {
+  expect refusal("parts.csv", "U,M;press,")
+    == "mold: can't be a list (use other_tools for the rest)"
+}

@@ -115,3 +115,34 @@ test "a list of molds is refused, and isn't read as one mold that nobody has" {
   expect refusal("parts.csv", "U,M;press,")
     == "mold: can't be a list (use other_tools for the rest)"
 }
+
+table Piece | text: Str {
+  letter    | "M"
+  digit     | "1"
+  semicolon | ";"
+  comma     | ","
+  star      | "*"
+  space     | " "
+}
+
+type Cell = List<Piece> where it.size <= 4
+
+fn quoted_cell(pieces: Cell) -> Text { "\"{pieces.map(piece => "{piece.text}").join("")}\"" }
+
+test "a factory that copies a part's cells has all the tools for it" (mold: Cell, others: Cell) {
+  added: Map<Text, Text> = Map.of_pairs([
+    ("parts.csv", "U,{quoted_cell(mold)},{quoted_cell(others)}"),
+    ("factories.csv", "Hue,{quoted_cell(mold)}\nHue,{quoted_cell(others)}"),
+  ])
+
+  catalog = read(name => Sheet {
+    name,
+    text: "{sample[name]}\n{added.get(name) else ""}",
+  }) catch BadInput(e) {
+    // Whatever a part may need, a factory may have.
+    expect e.file == "parts.csv"
+    return
+  }
+
+  expect catalog.parts["U"].missing_tools(catalog.factories["Hue"]) == []
+}

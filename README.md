@@ -36,7 +36,7 @@ header, even if it has no rows. A list in a cell is written `D;2E`.
 | conversions.csv | `from_scale`, `from_size`, `to_scale`, `to_size` | What an ordered size is in a style's scale. It's only read in that direction, and never chained. |
 | styles.csv | `style`, `scale`, `widths`, `required`, `optional` | The scale that a style is built in, its widths, and its required and optional positions. |
 | parts_lists.csv | `style`, `position`, `first_size`, `last_size`, `widths`, `part` | The part for a range of sizes, in a list of widths, or `*` for all the style's. |
-| parts.csv | `part`, `mold`, `other_tools` | That a part exists, and the mold and other tools that it needs, if any. A last, the form that a shoe is assembled on, is a part that needs itself as a tool. |
+| parts.csv | `part`, `mold`, `other_tools` | That a part exists, and the one mold and the list of other tools that it needs, if any. A last, the form that a shoe is assembled on, is a part that needs itself as a tool. |
 | dimensions.csv | `part`, `dimension`, `mm` | One measurement, to at most three decimal places. |
 | fits.csv | `style`, `fit`, `first_position`, `first_dimension`, `second_position`, `second_dimension`, `min_mm`, `max_mm` | That the first dimension less the second has to be from `min_mm` to `max_mm`, inclusive. One limit may be blank. |
 | factories.csv | `factory`, `tools` | Molds and other tools that a factory has. Its rows add up. |

@@ -46,7 +46,10 @@ fn add_conversion(edit catalog: Catalog, line: ConversionLine) {
   catalog.conversions.get_or_insert(lookup, []).push(to_size)
 }
 
-data PartLine is csv.Csv { part: Name, mold: Name?, other_tools: Name? }
+// Factories give their molds in lists, so none of them could have one with a semicolon in its name.
+type Mold = Name where not it.contains(";"), "can't be a list (use other_tools for the rest)"
+
+data PartLine is csv.Csv { part: Name, mold: Mold?, other_tools: Name? }
 
 fn add_part(edit catalog: Catalog, line: PartLine) {
   if catalog.parts.has(line.part) { fail repeated("part", line.part) }

@@ -63,3 +63,18 @@ test "names that only look alike are different shoes" {
   )
   expect order.shoes.values() == [1, 2, 3, 4, 5, 6, 7]
 }
+
+test "a column that isn't needed is ignored, even if its name is repeated" {
+  for extra in ["note,note", "note,Note", " , ", "pairs2,pairs_"] {
+    expect read_text("{extra},{header}1,2,boot,Porto,US,9,D,7").total == 7
+  }
+}
+
+test "a blank row is skipped, even above the header" {
+  expect read_text(",,,,,\n{header}boot,Porto,US,9,D,7").total == 7
+  expect read_text("{header}boot,Porto,US,9,D,7\n  \n").total == 7
+}
+
+test "a missing column is blamed on the header's own line" {
+  expect refusal("\n\nstyle,factory,scale,size,width,pairs2\n") == "3: there's no column pairs"
+}

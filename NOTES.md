@@ -41,7 +41,9 @@ SPEC.md is a brief, so these were decided without the owner.
 - What a shared mold serves is given for each width, ordered or not, as in `US 8 in B; US 9 in D, 2E`.
   Widths that have the same sizes are named together.
 - Names match exactly, including their case, apart from spaces around them. Column names may be in
-  any case and order, and other columns are ignored. Files are UTF-8, with commas between cells.
+  any case and order, and other columns are ignored, even if their names repeat.
+- Files are UTF-8, with commas between cells. Blank rows are skipped, and the first other row is the
+  header.
 - A line of `expand` has the status `ok`, `not_used` (an optional position with no part),
   `missing_part` or `several_parts`. A shoe whose style, size or width can't be resolved gets one
   line, `unresolved`. A cell that a spreadsheet would run as a formula gets a `'` before it.

@@ -44,6 +44,10 @@ test "a row that lacks any one cell is refused, and never skipped" {
   expect refusal(header + cells.join(",")).starts_with("2: {header.trim().split(',').list()[at]}: ")
 }
 
+test "a row with only a note is refused, and never skipped" {
+  expect refusal("note,{header}7 more boots,,,,,,") == "2: style: can't be blank"
+}
+
 test "a file whose rows or columns could be misread is refused" {
   noted = "style,factory,scale,size,width,pairs,note"
   expect refusal("{header.trim()},Pairs\nboot,Porto,US,9,D,0,7")

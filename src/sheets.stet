@@ -16,24 +16,54 @@ pub data BadInput { file: Text, line: Int, message: Text }
 
 // Passes each row to `handle`. Columns are found by name, and those that T lacks are ignored.
 pub fn Sheet.each_row<T: csv.Csv + Owned>(self, handle: fn(T) fails Mistake) {
-  var line = 1
+  var reader = csv.reader(@text, ',')
   {
-    var reader = csv.named_reader(@text, ',')
-    reader.rename_columns(name => name.trim().lower_ascii())
-    for column in csv.column_names<T>() {
-      if not reader.names.has(column) { fail Mistake { message: "there's no column {column}" } }
+    header: List<Text> = if next_filled_row(edit reader) {
+      reader.row.map(name => name.trim().lower_ascii())
+    } else {
+      []
     }
 
-    while reader.next() {
-      line = reader.line
-      if reader.row.all(cell => cell.is_blank()) { continue }  // A spreadsheet saves these as ",,".
-      handle(reader.decode<T>(csv.RecordOptions { trim_cells: true }))
+    columns = csv.column_names<T>()
+    places = columns.map(column => place_of(column, header))
+    while next_filled_row(edit reader) {
+      if reader.row.size != header.size {
+        fail Mistake { message: "a row has a different number of cells than the header" }
+      }
+
+      handle(record_of<T>(columns, places.map(at => "{reader.row[at].trim()}")))
     }
   } catch failure {
+    line = reader.line
     fail match failure {
       csv.ParseError(e) => BadInput { file: @name, line: e.line, message: "{e.kind.message()}" }
       csv.RecordError(e) => BadInput { file: @name, line, message: "{e.column}: {e.message}" }
       Mistake(e) => BadInput { file: @name, line, message: e.message }
     }
   }
+}
+
+// Passes over blank rows, which a spreadsheet saves as ",,". Returns false at the end of the file.
+fn next_filled_row(edit reader: csv.Reader) -> Bool {
+  while reader.next() {
+    if not reader.row.all(cell => cell.is_blank()) { return true }
+  }
+
+  false
+}
+
+fn place_of(column: Text, header: [Text]) -> Int {
+  place = header.find(column) else fail Mistake { message: "there's no column {column}" }
+  if header[place + 1..].has(column) { fail Mistake { message: "two columns have the same name" } }
+  place
+}
+
+// The csv module only decodes what it has read, so the cells go back through a file of one row.
+fn record_of<T: csv.Csv + Owned>(columns: [Text], cells: [Text]) -> T {
+  var text = ""
+  csv.add_exact_row(edit text, columns, ',')
+  csv.add_exact_row(edit text, cells, ',')
+  var reader = csv.named_reader(text, ',')
+  if not reader.next() { panic("a row was just written") }
+  reader.decode<T>()
 }

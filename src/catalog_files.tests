@@ -146,3 +146,9 @@ test "a factory that copies a part's cells has all the tools for it" (mold: Cell
 
   expect catalog.parts["U"].missing_tools(catalog.factories["Hue"]) == []
 }
+
+test "a no-break space can't hide a second measurement, or name a mold" {
+  expect refusal("dimensions.csv", "S,length\u{a0},1") == "S's length is already on an earlier line"
+  expect read_with("parts.csv", "U,\u{a0},press;\u{a0}die").parts["U"]
+    == Part { other_tools: ["press", "die"] }
+}

@@ -82,3 +82,8 @@ test "a blank row is skipped, even above the header" {
 test "a missing column is blamed on the header's own line" {
   expect refusal("\n\nstyle,factory,scale,size,width,pairs2\n") == "3: there's no column pairs"
 }
+
+test "a no-break space around a name is a space like any other" {
+  expect read_text("{header}boot\u{a0},Porto,US,9,D,7").shoes.keys()[0].style == "boot"
+  expect refusal("{header}\u{a0},Porto,US,9,D,7") == "2: style: can't be blank"
+}

@@ -59,3 +59,26 @@ test "a mistake is blamed on its own line in any layout" (seed: u64, layout: u64
 
   panic("a spoiled line was accepted")
 }
+
+// Every character that Unicode calls a space, apart from control characters and line breaks.
+const spaces: List<Char> = List
+  .filled_by(0x3001, n => n)
+  .filter_map(n => Char.of(u32(n)))
+  .filter(c => c.is_space() and not c.is_unsafe_to_print())
+
+// Puts spaces around some of the cells, and around some of the entries of their lists.
+fn padded(text: Str, seed: u64) -> Text {
+  var rng = random.new(seed), out = ""
+  for c in "{text}\n".chars {
+    is_boundary = c is ',' | ';' | '\n'
+    while is_boundary and rng.below(3) == 0 { out.push_char(spaces[rng.below(spaces.size)]) }
+    out.push_char(c)
+    while is_boundary and rng.below(3) == 0 { out.push_char(spaces[rng.below(spaces.size)]) }
+  }
+
+  out
+}
+
+test "every file is read the same with any spaces around its names" (seed: u64, padding: u64) {
+  expect_same_reading(World(seed), text => padded(text, padding))
+}

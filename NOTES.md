@@ -40,8 +40,9 @@ SPEC.md is a brief, so these were decided without the owner.
   ordered ends it, as one that passed does.
 - What a shared mold serves is given for each width, ordered or not, as in `US 8 in B; US 9 in D, 2E`.
   Widths that have the same sizes are named together.
-- Names match exactly, including their case, apart from spaces around them. Column names may be in
-  any case and order, and other columns are ignored, even if their names repeat.
+- Names match exactly, apart from spaces of any kind around them. Their case counts, and so do
+  invisible characters and the way that an accent is encoded.
+- Column names may be in any case and order. Other columns are ignored, even if their names repeat.
 - Files are UTF-8, with commas between cells. Blank rows are skipped, and the first other row is the
   header.
 - A line of `expand` has the status `ok`, `not_used` (an optional position with no part),

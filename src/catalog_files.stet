@@ -3,6 +3,7 @@
 // A catalog that contradicts itself is refused here. One that only has gaps or overlaps, such as a
 // size with no part or with two, is accepted, since finding those is the checker's job.
 import csv
+import unicode
 import ./catalog { Catalog, Style }
 import ./fits { Fit, Measure }
 import ./parts { Length, Millimeters, Part }
@@ -175,8 +176,8 @@ fn rank_of(catalog: Catalog, scale_name: Str, label: Str) -> Rank {
 fn names_in(cell: Str) -> List<Text> {
   var names = Set<Text>()
   for piece in cell.split(';') {
-    name = piece.trim()
-    if name.is_empty() {
+    name = unicode.trim(piece)
+    if name.is_blank() {
       fail Mistake { message: "the list \"{cell}\" has a blank entry" }
     }
 

@@ -152,3 +152,8 @@ test "a no-break space can't hide a second measurement, or name a mold" {
   expect read_with("parts.csv", "U,\u{a0},press;\u{a0}die").parts["U"]
     == Part { other_tools: ["press", "die"] }
 }
+
+test "a name that can't be seen is refused as blank" {
+  expect refusal("parts.csv", "U,\u{200b},") == "mold: can't be blank"
+  expect refusal("parts.csv", "U,,die;\u{200b}") == "the list \"die;\u{200b}\" has a blank entry"
+}

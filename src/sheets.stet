@@ -1,9 +1,10 @@
 // Reads the CSV files that the footwear group supplies, and says where one is wrong.
 import csv
+import unicode
 
 // Names are printed in reports, so they can't hold anything that a terminal would act on.
 pub type Name = Text
-  where not it.is_empty(), "can't be blank",
+  where not it.is_blank(), "can't be blank",
     it.chars.all(c => not c.is_unsafe_to_print()), "can't hold a control character"
 
 // A file's contents, and what to call it in a message.
@@ -19,7 +20,7 @@ pub fn Sheet.each_row<T: csv.Csv + Owned>(self, handle: fn(T) fails Mistake) {
   var reader = csv.reader(@text, ',')
   {
     header: List<Text> = if next_filled_row(edit reader) {
-      reader.row.map(name => name.trim().lower_ascii())
+      reader.row.map(name => unicode.trim(name).lower_ascii())
     } else {
       []
     }
@@ -31,7 +32,7 @@ pub fn Sheet.each_row<T: csv.Csv + Owned>(self, handle: fn(T) fails Mistake) {
         fail Mistake { message: "a row has a different number of cells than the header" }
       }
 
-      handle(record_of<T>(columns, places.map(at => "{reader.row[at].trim()}")))
+      handle(record_of<T>(columns, places.map(at => "{unicode.trim(reader.row[at])}")))
     }
   } catch failure {
     line = reader.line

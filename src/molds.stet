@@ -2,7 +2,7 @@
 import ./catalog { Catalog, Style }
 import ./positions { Fitting, Position, Row, applies }
 import ./ranges { Range }
-import ./sizes { Rank, Scale }
+import ./sizes { Scale }
 
 // What a shared mold serves, whether or not it was ordered.
 pub data Sharing { mold: Text, blocks: List<Block> }
@@ -12,12 +12,9 @@ pub data Block { sizes: List<Range>, widths: List<Text> }
 
 spec fn takes_in(blocks: [Block], fitting: Fitting) -> Bool {
   any block in blocks {
-    block.widths.has(fitting.width) and spans(block.sizes, fitting.size)
+    block.widths.has(fitting.width)
+      and any range in block.sizes { range.first <= fitting.size <= range.last }
   }
-}
-
-spec fn spans(sizes: [Range], size: Rank) -> Bool {
-  any range in sizes { range.first <= size <= range.last }
 }
 
 // A mold is shared by one part that serves several sizes or widths in a position, or by several
@@ -64,16 +61,17 @@ fn blocks_of(rows: [Row], scale: Scale, widths: [Text]) -> List<Block> {
     takes_in(result, fitting) == (widths.has(fitting.width) and is_covered(rows, fitting))
   }
 
+  grid = grid_of(rows, scale)
   var blocks = List<Block>()
   for at, width in widths {
     invariant every fitting: Fitting {
-      takes_in(blocks, fitting) == (widths[..at].has(fitting.width) and is_covered(rows, fitting))
+      takes_in(blocks, fitting) == (widths[..at].has(fitting.width) and is_marked(grid, fitting))
     }
 
-    sizes = sizes_in(rows, scale, width)
+    sizes = ranges.of(grid.get(width) else continue)
     if blocks.find_where(block => block.sizes == sizes) is some(alike) {
       blocks[alike].widths.push(width)
-    } else if not sizes.is_empty() {
+    } else {
       blocks.push(Block { sizes, widths: [width] })
     }
   }
@@ -81,23 +79,41 @@ fn blocks_of(rows: [Row], scale: Scale, widths: [Text]) -> List<Block> {
   blocks
 }
 
-fn sizes_in(rows: [Row], scale: Scale, width: Text) -> List<Range> {
-  claim every size: Rank {
-    spans(result, size) == is_covered(rows, Fitting { size, width })
-  }
+// For each width that some row covers, a 1 for each size that's covered in it.
+type Grid = Map<Text, List<Int>>
 
-  var served = List.filled(scale.labels.size, 0)  // 1 for each size that a row covers
+spec fn is_marked(grid: Grid, fitting: Fitting) -> Bool {
+  grid.get(fitting.width) is some(marks) and fitting.size < marks.size and marks[fitting.size] > 0
+}
+
+fn grid_of(rows: [Row], scale: Scale) -> Grid {
+  claim every fitting: Fitting { is_marked(result, fitting) == is_covered(rows, fitting) }
+
+  var grid: Grid = Map()
   for at, row in rows {
-    invariant every size: Rank {
-      (size < served.size and served[size] > 0) == is_covered(rows[..at], Fitting { size, width })
-    }
+    invariant every fitting: Fitting { is_marked(grid, fitting) == is_covered(rows[..at], fitting) }
 
-    if row.widths.has(width) {
-      for size in row.first..=row.last { served[size] = 1 }
-    }
+    mark(edit grid, row, scale)
   }
 
-  ranges.of(served)
+  grid
+}
+
+fn mark(edit grid: Grid, row: Row, scale: Scale) {
+  claim every fitting: Fitting {
+    is_marked(grid, fitting) == (is_marked(old grid, fitting) or applies(row, fitting))
+  }
+
+  for at, width in row.widths {
+    invariant every fitting: Fitting {
+      is_marked(grid, fitting)
+        == (is_marked(old grid, fitting)
+          or (row.first <= fitting.size <= row.last and row.widths[..at].has(fitting.width)))
+    }
+
+    edit marks = grid.get_or_insert_by(width, () => List.filled(scale.labels.size, 0))
+    marks[row.first..row.last + 1].fill(1)
+  }
 }
 
 spec fn is_covered(rows: [Row], fitting: Fitting) -> Bool {

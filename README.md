@@ -72,7 +72,8 @@ for any of those. They're about runs that finish: that the program never crashes
 - The total of affected pairs is the sum of the pairs of the shoes that can't be built, each counted
   once. It's never more than the pairs ordered.
 - An exit code of 0 means that every pair can be built, and 1 that some can't. Either means that
-  the whole output was printed. (`--help` checks nothing, and exits with 0.)
+  the report on those files was printed whole, in the form that was asked for. (`--help` checks
+  nothing, and exits with 0.)
 - The JSON stands for the same report, with nothing lost or changed.
 
 **Proved of `expand`**, before its lines are written as CSV
@@ -80,14 +81,18 @@ for any of those. They're about runs that finish: that the program never crashes
   right status. That's `ok` exactly when the position has one part, which exists.
 - A shoe gets a single `unresolved` line exactly when its style, size or width can't be resolved.
 
+If `expand` exits with 0, all of its CSV was printed.
+
 **Checked at run time,** as the catalog is built: a scale's sizes differ, a parts list row covers at
 least one size and width, and a fit names positions of its style.
 
 **Only tested**
-- Reading the command line and the files, refusing bad input, and the exit codes 2 and 3.
+- Reading the command line and the files, accepting good input and refusing bad, and the exit codes
+  2 and 3.
 - The details under a range: their words, their sizes, and what those convert to. So the right part
   or tool, or what a shared mold serves, is proved to be found, but only tested to be printed.
-- The order of the ranges, and the layout of the text report.
+- The order of the ranges, and all of the text report: that it shows every range and the totals, as
+  the JSON is proved to, and how it's laid out.
 - `expand`'s CSV, its `built_size` and `pairs`, and that it goes through every shoe.
 
 On random files with every kind of fault, the tests compare the whole text report and every cell of

@@ -41,9 +41,14 @@ fn read_inputs(catalog_folder: cli.File, order: cli.File) -> (Catalog, Order) {
   )
 }
 
+spec fn is_report(output: Str, catalog: Catalog, order: Order, options: CheckOptions) -> Bool {
+  found = report.of(catalog, order)
+  if options.json { json.means(output, found) } else { output == found.as_text() }
+}
+
 fn check(catalog: Catalog, order: Order, options: CheckOptions) -> (Text, Exit) {
   claim result.1 == if order.can_be_built(catalog) { :success } else { :pairs_affected }
-  claim if options.json { json.means(result.0, report.of(catalog, order)) }
+  claim is_report(result.0, catalog, order, options)
 
   found = report.of(catalog, order)
   output = if options.json { found.as_json() } else { found.as_text() }
@@ -68,6 +73,13 @@ fn complain(exit: Exit, message: Str) -> u8 {
   io.report(exit.code, "shoeparts: {system.unquoted_line(message)}")
 }
 
+spec fn is_answer(output: Str, command: Command, catalog: Catalog, order: Order) -> Bool {
+  match command {
+    :check(_, _, options) => is_report(output, catalog, order, options)
+    :expand(_, _) => output == expansion.as_csv(catalog, order)
+  }
+}
+
 spec fn is_check_asked() -> Bool {
   any cli.read<Options>(_, _, _, _, _) returned options { options.command is :check(_, _, _) }
 }
@@ -79,9 +91,17 @@ fn main() -> u8 {
       or any read_inputs(_, _) returned inputs { (result == 0) == inputs.1.can_be_built(inputs.0) }
   }
 
-  // Neither code is given for a report that was cut short, or that wasn't this run's.
+  // Neither code is given for output that was cut short, or isn't what was asked of those inputs.
   claim if result <= 1 {
-    not is_check_asked() or any check(_, _, _) returned outcome { io.printed() == outcome.0.bytes }
+    cli.read<Options>(_, _, _, _, _) never returned _
+      or any cli.read<Options>(_, _, _, _, _) returned options {
+        any read_inputs(_, _) returned inputs {
+          any run(_) returned outcome {
+            io.printed() == outcome.0.bytes
+              and is_answer(outcome.0, options.command, inputs.0, inputs.1)
+          }
+        }
+      }
   }
 
   options = cli.read<Options>("shoeparts") catch e { return cli.report(e) }

@@ -1,4 +1,5 @@
 import ./catalog_files
+import ./expansion
 import ./model { World }
 import ./order_file
 import ./problems { Kind }
@@ -80,4 +81,6 @@ test "a damaged file is refused or checked, and never crashes the checker" (
   found = of(catalog, order)
   expect found.failures.is_empty() == (found.affected_pairs == 0)
   expect found.affected_pairs <= found.failures.sum(f => f.pairs)
+  expect found.as_text().ends_with("of {order.total.with_noun("pair")}\n")
+  expect expansion.as_csv(catalog, order).lines().size > order.shoes.size
 }

@@ -12,6 +12,13 @@ SPEC.md is a brief, so these were decided without the owner.
 - **Do widths convert?** Decided no. An order has to use the style's own names for its widths.
 - **May one factory borrow another's tools, and does capacity matter?** Decided no. The factory on
   an order line needs every tool of every part of that shoe, and one of each is enough.
+- **Is there a limit on the sizes that one part may serve?** Decided no: SPEC.md's two, three and one
+  are read as examples. So a last that's listed for two sizes passes, if its fits do in both.
+- **Must a style have any fits?** Decided no. Only those in fits.csv are tested, so a style that was
+  left out of it passes with no warning.
+- **Is `expand`'s CSV for programs, or for Excel?** Decided that names stay as they are, apart from
+  formulas, with no byte-order mark. Opened directly, Excel may garble an accent, or turn a size such
+  as `09` or `3-4` into a number or a date. Preventing that would put a `'` before such cells.
 
 ## Rules that must always hold
 1. A shoe passes only if its size and width have exactly one actual part in every required position.
@@ -27,7 +34,8 @@ SPEC.md is a brief, so these were decided without the owner.
 
 ## Other rules
 - An order's unknown style, factory, scale, size or width is a failure with its pairs, and not an
-  input error. So is a listed part that isn't in parts.csv.
+  input error. So is a listed part that isn't in parts.csv, a fit's dimension that its part lacks,
+  and a tool that no factory has.
 - Any other name that one catalog file takes from another has to exist there. A scale, style, part,
   dimension or fit that's defined twice is an input error. Only the first input error is shown.
 - Repeated conversions or overlapping parts list rows are fine if they agree. If they don't, the
@@ -45,6 +53,8 @@ SPEC.md is a brief, so these were decided without the owner.
 - Column names may be in any case and order. Other columns are ignored, even if their names repeat.
 - Files are UTF-8, with commas between cells. Blank rows are skipped, and the first other row is the
   header.
+- A catalog file that's a link to somewhere outside the catalog's folder is refused. The folder
+  itself may be a link.
 - A line of `expand` has the status `ok`, `not_used` (an optional position with no part),
   `missing_part` or `several_parts`. A shoe whose style, size or width can't be resolved gets one
   line, `unresolved`. A cell that a spreadsheet would run as a formula gets a `'` before it.

@@ -96,5 +96,5 @@ least one size and width, and a fit names positions of its style.
 - `expand`'s CSV, its `built_size` and `pairs`, and that it goes through every shoe.
 
 On random files with every kind of fault, the tests compare the whole text report and every cell of
-`expand` with a plain model's. They also feed the checker damaged files, and run the built program
-on an order of 120,000 lines.
+`expand` with a plain model's. They also read those files in other layouts and with stray spaces,
+feed the checker damaged files, and run the built program on an order of 120,000 lines.

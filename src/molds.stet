@@ -90,11 +90,7 @@ fn grid_of(rows: [Row], scale: Scale) -> Grid {
   claim every fitting: Fitting { is_marked(result, fitting) == is_covered(rows, fitting) }
 
   var grid: Grid = Map()
-  for at, row in rows {
-    invariant every fitting: Fitting { is_marked(grid, fitting) == is_covered(rows[..at], fitting) }
-
-    mark(edit grid, row, scale)
-  }
+  for row in rows { mark(edit grid, row, scale) }
 
   grid
 }

@@ -1,24 +1,7 @@
 # Notes
 
 ## Open questions
-SPEC.md is a brief, so these were decided without the owner.
-
-- **May a conversion be read backward, or chained through a third scale?** Decided no. Tables round,
-  so either would be a guess. Each direction that an order needs has to be supplied.
-- **What is a mismatched shared mold?** Decided: a fit that fails where one of the two parts comes
-  from a mold that serves more than one size or width in that position of the style. Its use in
-  another position or style doesn't count. Two parts from one mold may have different dimensions, as
-  they would after trimming.
-- **Do widths convert?** Decided no. An order has to use the style's own names for its widths.
-- **May one factory borrow another's tools, and does capacity matter?** Decided no. The factory on
-  an order line needs every tool of every part of that shoe, and one of each is enough.
-- **Is there a limit on the sizes that one part may serve?** Decided no: SPEC.md's two, three and one
-  are read as examples. So a last that's listed for two sizes passes, if its fits do in both.
-- **Must a style have any fits?** Decided no. Only those in fits.csv are tested, so a style that was
-  left out of it passes with no warning.
-- **Is `expand`'s CSV for programs, or for Excel?** Decided that names stay as they are, apart from
-  formulas, with no byte-order mark. Opened directly, Excel may garble an accent, or turn a size such
-  as `09` or `3-4` into a number or a date. Preventing that would put a `'` before such cells.
+None.
 
 ## Rules that must always hold
 1. A shoe passes only if its size and width have exactly one actual part in every required position.
@@ -31,8 +14,30 @@ SPEC.md is a brief, so these were decided without the owner.
 7. A reported range holds only sizes that have the fault, and its pairs are those of its sizes.
 8. Each fault of an ordered shoe is in exactly one range, and names what's really at fault.
 9. `check` exits with 0 only if every ordered pair can be built.
+10. A pair moves only if it couldn't be built where it was, and can be where it goes. No factory takes
+    in more than its room.
+11. Every ordered pair is exactly one of ready, moved, waiting and blocked. Checking the revised order
+    finds just the waiting and blocked pairs affected.
+12. Getting the listed tools, down to any line, frees exactly as many waiting pairs as those lines
+    say. The whole list frees them all.
 
 ## Other rules
+- A conversion is never read backward, or chained through a third scale. Tables round, so either
+  would be a guess. Each direction that an order needs has to be supplied.
+- A mismatched shared mold is a fit that fails where one of the two parts comes from a mold that
+  serves more than one size or width in that position of the style. Its use in another position or
+  style doesn't count. Two parts from one mold may have different dimensions, as they would after
+  trimming.
+- Widths don't convert. An order has to use the style's own names for its widths.
+- No factory borrows another's tools. The one that builds a shoe needs every tool of every part, and
+  one of each is enough. Capacity doesn't matter, apart from `plan`'s room for moved pairs.
+- There's no limit on the sizes that one part may serve: SPEC.md's two, three and one are examples.
+  So a last that's listed for two sizes passes, if its fits do in both.
+- A style needn't have any fits. Only those in fits.csv are tested, so a style that was left out of
+  it passes with no warning.
+- Names in `expand`'s CSV stay as they are, apart from formulas, and it has no byte-order mark.
+  Opened directly, Excel may garble an accent, or turn a size such as `09` or `3-4` into a number or
+  a date.
 - An order's unknown style, factory, scale, size or width is a failure with its pairs, and not an
   input error. So is a listed part that isn't in parts.csv, a fit's dimension that its part lacks,
   and a tool that no factory has.
@@ -59,3 +64,22 @@ SPEC.md is a brief, so these were decided without the owner.
   `missing_part` or `several_parts`. A shoe whose style, size or width can't be resolved gets one
   line, `unresolved`. A cell that a spreadsheet would run as a formula gets a `'` before it.
 - Output that's lost to a closed pipe, as with `| head`, exits with 3 and prints no message.
+
+## Other rules of `plan`
+- A shoe is *ready* if it has no fault, *short* if missing tooling is its only kind of fault, and
+  otherwise *blocked*, as it is at an unknown factory. Only short shoes move or call for tools.
+- Short shoes are taken in `expand`'s sequence, which is that of each shoe's first line with any
+  pairs. Each moves whole, to a factory with all its tools and room left for all its pairs, or waits.
+- Of those factories, it goes to the one that has all the tools for the most short pairs of its style
+  in the whole order, regardless of room. Ties go to the one that factories.csv names first.
+- A factory that the room file doesn't list takes nothing in, and moving pairs out makes no room. An
+  unknown or repeated factory there is an input error. Without the file there's no limit.
+- A range of moves is for one style, width, scale and two factories. Ranges are printed in the
+  sequence in which `expand` lists their smallest sizes.
+- Tools are listed for the factory where a waiting shoe was ordered: those that the most pairs need
+  first, then in the catalog's sequence of factories, then by character code. A shoe that needs one
+  tool for several parts counts once.
+- A tool frees the waiting pairs that can then be built where they were ordered. Moves that it would
+  make possible aren't counted.
+- The revised order has one line for each shoe, so a moved shoe isn't merged with the same one at its
+  new factory. Its names are written as they are, even formulas.

@@ -42,7 +42,8 @@ header, even if it has no rows. A list in a cell is written `D;2E`.
 | factories.csv | `factory`, `tools` | Molds and other tools that a factory has. Its rows add up. |
 
 A fit that fails is a *shared mold mismatch* if either part's mold serves more than one size or
-width in that position of the style. NOTES.md has the finer rules.
+width in that position of the style. Only the fits in fits.csv are tested, so **a style with no fits
+passes without any being tested,** and with no warning. NOTES.md has the finer rules.
 
 ## What's proved, and what's tested
 The proofs start from the catalog and the order once they've been read from their files, and hold

@@ -195,10 +195,10 @@ fn names_in_optional(cell: Name?) -> List<Text> {
   if cell is some(text) { names_in(text) } else { [] }
 }
 
-fn unknown(kind: Str, name: Str, file: Str) -> Mistake {
+pub fn unknown(kind: Str, name: Str, file: Str) -> Mistake {
   Mistake { message: "{kind} {name} isn't in {file}" }
 }
 
-fn repeated(kind: Str, name: Str) -> Mistake {
+pub fn repeated(kind: Str, name: Str) -> Mistake {
   Mistake { message: "{kind} {name} is already on an earlier line" }
 }

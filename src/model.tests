@@ -1,5 +1,6 @@
-// A slow, plain model of the checker, on small random catalogs. It's written from README.md, and
-// calls none of the program's code, so that it doesn't share the program's mistakes.
+// A slow, plain model of the checker and the planner, on small random catalogs. It's written from
+// README.md and NOTES.md, and calls none of the program's code, so that it doesn't share the
+// program's mistakes.
 import random
 
 // In the model, everything is a small number. Style 0 is built in scale 0, and style 1 in scale 1.
@@ -23,8 +24,9 @@ pub type World {
   listed: List<ListedPart> = [],
   made: List<MadePart> = [],
   tolerances: List<Tolerance> = [],
-  tools: List<List<Int>> = [[], []],  // for each factory
+  tools: Map<Int, List<Int>> = Map.of_pairs([(0, []), (1, [])]),  // for each factory
   order: List<(Variant, Int)> = [],
+  room: Map<Int, Int>? = none,
 }
 
 fn usually(edit rng: random.Rng) -> Bool { rng.below(8) > 0 }
@@ -54,13 +56,32 @@ pub fn World.new(seed: u64) -> World {
     }
 
     world.made.push(part)
-    for edit tools in world.tools {
+    for _, edit tools in world.tools {
       if usually(edit rng) { tools.push(tool) }
     }
   }
 
   for _ in 0..rng.below(60) { world.add_order_lines(edit rng) }
   rng.shuffle(edit world.order)
+  world
+}
+
+// To give a plan some choices, this has fewer misfits, and more factories, which have fewer tools.
+// The catalog lists them in any sequence.
+pub fn World.to_plan(seed: u64) -> World {
+  var world = World(seed)
+  var rng = random.new(~seed)
+  world.tolerances.retain(_ => not usually(edit rng))
+
+  var factories: List<Int> = [0, 1, 3, 4, 5]
+  rng.shuffle(edit factories)
+  world.tools =
+    Map.of(factories, factory => (factory, [0, 1, 2, 3, 4].filter(_ => rng.below(3) > 0)))
+  if usually(edit rng) {
+    listed = factories.filter(_ => rng.below(3) > 0)
+    world.room = Map.of(listed, factory => (factory, rng.below(80)))
+  }
+
   world
 }
 
@@ -196,6 +217,11 @@ pub fn World.file(self, name: Str) -> Text {
     "order.csv" => {
       lines.push("style,factory,scale,size,width,pairs")
       for (variant, pairs) in @order { lines.push("{order_cells(variant)},{pairs}") }
+    }
+    "room.csv" => {
+      lines.push("factory,pairs")
+      room = @room else panic("this world has no limit on room")
+      for factory, pairs in room { lines.push("F{factory},{pairs}") }
     }
     else => panic("the model has no such file")
   }
@@ -510,4 +536,54 @@ pub fn World.expansion(self) -> List<Text> {
   }
 
   lines
+}
+
+pub fn World.has_room_file(self) -> Bool { @room is not none }
+
+fn World.is_short(self, variant: Variant) -> Bool {
+  found = @problems(variant)
+  not found.is_empty() and found.all(problem => problem.kind == :missing_tooling)
+}
+
+fn World.builds_at(self, variant: Variant, factory: Int) -> Bool {
+  @problems(Variant { ..variant, factory }).is_empty()
+}
+
+// The factory that each moved shoe goes to.
+fn World.destinations(self) -> Map<Variant, Int> {
+  short = @shoes().filter(variant => @is_short(variant))
+  able = Map.of(short, variant => (variant, @tools.keys().filter(f => @builds_at(variant, f))))
+  pairs = Map.of(short, variant => (variant, @pairs_of(variant)))
+  var moved = Map<Variant, Int>()
+  for variant in short {
+    var best = 0
+    for factory in able[variant] {
+      taken = short.filter(other => moved.get(other) == factory).sum(other => pairs[other])
+      if @room is some(room) and taken + pairs[variant] > (room.get(factory) else 0) { continue }
+      score = short
+        .filter(other => other.style == variant.style and able[other].has(factory))
+        .sum(other => pairs[other])
+      if score > best {
+        best = score
+        moved[variant] = factory
+      }
+    }
+  }
+
+  moved
+}
+
+fn World.fate(self, variant: Variant, moved: Map<Variant, Int>) -> Text {
+  if @problems(variant).is_empty() { return "ready" }
+  if not @is_short(variant) { return "blocked" }
+  if moved.has(variant) { "moved" } else { "waiting" }
+}
+
+// One line for each shoe, with what becomes of it and where it ends up.
+pub fn World.fates(self) -> List<Text> {
+  moved = @destinations()
+  @shoes().map(variant => {
+    factory = moved.get(variant) else variant.factory
+    "{order_cells(variant)},{@pairs_of(variant)}: {@fate(variant, moved)} at F{factory}"
+  })
 }

@@ -587,3 +587,41 @@ pub fn World.fates(self) -> List<Text> {
     "{order_cells(variant)},{@pairs_of(variant)}: {@fate(variant, moved)} at F{factory}"
   })
 }
+
+// The world in which a factory has got one more tool.
+fn World.with_tool(self, factory: Int, tool: Int) -> World {
+  var tools = copy @tools
+  tools[factory].push(tool)
+  World { ..self, tools }
+}
+
+// A shoe lacks a tool if it couldn't be built with all the others.
+fn World.lacks(self, variant: Variant, tool: Int) -> Bool {
+  var tools = copy @tools
+  tools[variant.factory] = [0, 1, 2, 3, 4].filter(other => other != tool)
+  not @tools[variant.factory].has(tool) and World { ..self, tools }.is_short(variant)
+}
+
+// The factory, the tool, the pairs that need it and the pairs that it frees, for each line. Those
+// are found by getting each tool in turn, and checking the waiting shoes again.
+pub fn World.purchases(self) -> List<(Text, Text, Int, Int)> {
+  moved = @destinations()
+  var waiting = @shoes().filter(variant => @fate(variant, moved) == "waiting")
+  var wanted = List<(Int, Int, Int)>()
+  for factory in @tools.keys() {
+    for tool in 0..5 {
+      needing = waiting.filter(variant => variant.factory == factory and @lacks(variant, tool))
+      if not needing.is_empty() { wanted.push((factory, tool, needing.sum(v => @pairs_of(v)))) }
+    }
+  }
+
+  var world = copy self, lines = List<(Text, Text, Int, Int)>()
+  for (factory, tool, needed_by) in wanted.sorted_by(want => -want.2) {
+    world = world.with_tool(factory, tool)
+    frees = waiting.filter(v => world.problems(v).is_empty()).sum(v => @pairs_of(v))
+    waiting.retain(v => not world.problems(v).is_empty())
+    lines.push(("F{factory}", "T{tool}", needed_by, frees))
+  }
+
+  lines
+}

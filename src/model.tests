@@ -625,3 +625,23 @@ pub fn World.purchases(self) -> List<(Text, Text, Int, Int)> {
 
   lines
 }
+
+// One line for each range of moves, found by walking up from each size that starts one.
+pub fn World.move_lines(self) -> List<Text> {
+  moved = @destinations()
+  var lines = List<Text>()
+  for first in @shoes() {
+    to = moved.get(first) else continue
+    if moved.get(Variant { ..first, size: first.size - 1 }) == to { continue }
+    var last = copy first, pairs = @pairs_of(first)
+    while moved.get(Variant { ..last, size: last.size + 1 }) == to {
+      last.size += 1
+      pairs += @pairs_of(last)
+    }
+
+    shoes = "S{first.style}, width W{first.width}, {span(first, last)}, {pairs.with_noun("pair")}"
+    lines.push("Move {shoes}: F{first.factory} to F{to}")
+  }
+
+  lines
+}

@@ -8,7 +8,9 @@ import ./catalog_files
 import ./expansion
 import ./order_file
 import ./orders { Order }
+import ./plan
 import ./report
+import ./room_file { Room }
 import ./sheets { BadInput, Sheet }
 
 // Checks that every ordered size and width of a shoe can be built.
@@ -18,13 +20,20 @@ type Command =
   // report the pairs that can't be built, and why
   | check(catalog: cli.File, order: cli.File, CheckOptions)
   | expand(catalog: cli.File, order: cli.File)  // list the parts of each ordered shoe, as CSV
+  // say where to move pairs, and which tools to get
+  | plan(catalog: cli.File, order: cli.File, PlanOptions)
 
 data CheckOptions {
   json: Bool,  // print the report as JSON
 }
 
+data PlanOptions {
+  room: cli.File?,  // a CSV file of how many moved pairs each factory can take in
+}
+
 Options is cli.Cli { command as "COMMAND" }
 CheckOptions is cli.Cli
+PlanOptions is cli.Cli
 
 table Exit       | code: u8 {
   success        | 0
@@ -41,6 +50,11 @@ fn read_inputs(catalog_folder: cli.File, order: cli.File) -> (Catalog, Order) {
   )
 }
 
+fn read_room(file: cli.File?, catalog: Catalog) -> Room? {
+  named = try file
+  room_file.read(Sheet { name: named.text(), text: io.read_text(named.path()) }, catalog)
+}
+
 spec fn is_report(output: Str, catalog: Catalog, order: Order, options: CheckOptions) -> Bool {
   found = report.of(catalog, order)
   if options.json { json.means(output, found) } else { output == found.as_text() }
@@ -55,6 +69,11 @@ fn check(catalog: Catalog, order: Order, options: CheckOptions) -> (Text, Exit) 
   (output, if found.affected_pairs == 0 { :success } else { :pairs_affected })
 }
 
+fn make_plan(catalog: Catalog, order: Order, room: Room?) -> (Text, Exit) {
+  made = plan.of(catalog, order, room)
+  (made.as_text(), if made.is_complete() { :success } else { :pairs_affected })
+}
+
 // Returns what to print, and how to exit once it's printed.
 fn run(command: Command) -> (Text, Exit) {
   match command {
@@ -65,6 +84,10 @@ fn run(command: Command) -> (Text, Exit) {
     :expand(catalog_folder, order_path) => {
       (catalog, order) = read_inputs(catalog_folder, order_path)
       (expansion.as_csv(catalog, order), :success)
+    }
+    :plan(catalog_folder, order_path, options) => {
+      (catalog, order) = read_inputs(catalog_folder, order_path)
+      make_plan(catalog, order, read_room(options.room, catalog))
     }
   }
 }
@@ -77,6 +100,7 @@ spec fn is_answer(output: Str, command: Command, catalog: Catalog, order: Order)
   match command {
     :check(_, _, options) => is_report(output, catalog, order, options)
     :expand(_, _) => output == expansion.as_csv(catalog, order)
+    :plan(_, _, _) => any room: Room? { output == plan.of(catalog, order, room).as_text() }
   }
 }
 

@@ -131,11 +131,193 @@ test "expand prints just its header for an empty order" with scenarios {
 }
 
 test "output that's lost to a closed pipe exits with 3, quietly" with scenarios {
-  command = each("check", "check --json", "expand")
+  command = each("check", "check --json", "expand", "plan")
   with_example(() => {
     tool = start_command("{command} catalog order.csv")
     tool.close_output()
     expect tool.wait_for_exit(10s) == 3
     expect tool.stderr() == ""
+  })
+}
+
+// The catalog of the cases that came with `plan`, apart from its factories.
+const plan_catalog: List<(Text, List<Text>)> = [
+  ("sizes.csv", ["scale,sizes", "US,8;9;10;11;12", "EU,41;42;43;44"]),
+  (
+    "conversions.csv",
+    ["from_scale,from_size,to_scale,to_size", "EU,41,US,8", "EU,42,US,9", "EU,43,US,10"],
+  ),
+  ("styles.csv", ["style,scale,widths,required,optional", "Trail,US,D;2E,last;outsole,"]),
+  (
+    "parts_lists.csv",
+    [
+      "style,position,first_size,last_size,widths,part", "Trail,last,8,8,*,LAST-8",
+      "Trail,last,9,9,*,LAST-9", "Trail,last,10,10,*,LAST-10", "Trail,last,11,11,*,LAST-11",
+      "Trail,last,12,12,D,LAST-12", "Trail,outsole,8,9,*,SOLE-8", "Trail,outsole,10,12,*,SOLE-10",
+    ],
+  ),
+  (
+    "parts.csv",
+    [
+      "part,mold,other_tools", "LAST-8,,LAST-8", "LAST-9,,LAST-9", "LAST-10,,LAST-10",
+      "LAST-11,,LAST-11", "LAST-12,,LAST-12", "SOLE-8,MOLD-8,", "SOLE-10,MOLD-10,",
+    ],
+  ),
+  ("dimensions.csv", ["part,dimension,mm"]),
+  (
+    "fits.csv",
+    ["style,fit,first_position,first_dimension,second_position,second_dimension,min_mm,max_mm"],
+  ),
+]
+
+const leon = "Leon,MOLD-8;LAST-8;LAST-9"
+const all_tools = "MOLD-8;MOLD-10;LAST-8;LAST-9;LAST-10;LAST-11;LAST-12"
+
+fn with_factories(factories: [Text], scene: fn()) {
+  with_example(() => {
+    for (name, lines) in plan_catalog { write_file("catalog/{name}", lines.join("\n")) }
+    write_file("catalog/factories.csv", "factory,tools\n{factories.join("\n")}")
+    scene()
+  })
+}
+
+fn write_room(lines: [Str]) { write_file("room.csv", "factory,pairs\n{lines.join("\n")}") }
+
+test "plan moves short shoes in ranges, and exits with 1 if any are blocked" with scenarios {
+  with_factories([leon, "Porto,{all_tools}"], () => {
+    write_order([
+      "Trail,Leon,US,9,D,950", "Trail,Leon,US,11,D,400", "Trail,Leon,EU,43,2E,1",
+      "Trail,Leon,US,10,D,500", "Trail,Leon,US,10,D,300", "Trail,Leon,US,12,2E,30",
+      "Trail,Leon,EU,44,D,15", "Trail,Lisbon,US,8,D,5",
+    ])
+    expect run_command("plan catalog order.csv") == CommandResult {
+      exit_code: 1,
+      stdout: """
+        Move Trail, width 2E, EU 43, 1 pair: Leon to Porto
+        Move Trail, width D, US 10 to 11, 1,200 pairs: Leon to Porto
+        Of 2,201 pairs: 950 ready, 1,201 moved, 0 waiting, 50 blocked
+
+        """,
+    }
+  })
+}
+
+test "plan keeps a style together, and exits with 0 if all can then be built" with scenarios {
+  with_factories(
+    [
+      leon,
+      "Hanoi,MOLD-10;LAST-10",
+      "Porto,MOLD-10;LAST-10;LAST-11",
+      "Chennai,MOLD-10;LAST-10;LAST-11",
+      "Dhaka,MOLD-10;LAST-12",
+    ],
+    () => {
+      write_order(["Trail,Leon,US,10,D,100", "Trail,Leon,US,11,D,60", "Trail,Leon,US,12,D,24"])
+      expect run_command("plan catalog order.csv") == CommandResult {
+        stdout: """
+          Move Trail, width D, US 10 to 11, 160 pairs: Leon to Porto
+          Move Trail, width D, US 12, 24 pairs: Leon to Dhaka
+          Of 184 pairs: 0 ready, 184 moved, 0 waiting, 0 blocked
+
+          """,
+      }
+    },
+  )
+}
+
+test "plan fills only the room that's given, and lists tools for the rest" with scenarios {
+  with_factories(
+    [leon, "Porto,{all_tools}", "Hanoi,MOLD-10;LAST-10", "Chennai,{all_tools}"],
+    () => {
+      write_order([
+        "Trail,Leon,US,8,D,40", "Trail,Leon,US,11,D,100", "Trail,Leon,US,12,D,80",
+        "Trail,Leon,US,10,D,50", "Trail,Leon,US,10,2E,30", "Trail,Leon,US,11,2E,1",
+        "Trail,Leon,US,12,2E,6",
+      ])
+      write_room(["Hanoi,30", "Porto,150"])
+      expect run_command("plan catalog order.csv --room room.csv") == CommandResult {
+        exit_code: 1,
+        stdout: """
+          Move Trail, width D, US 10 to 11, 150 pairs: Leon to Porto
+          Move Trail, width 2E, US 10, 30 pairs: Leon to Hanoi
+          Get MOLD-10 for Leon: needed by 81 pairs, frees 0
+          Get LAST-12 for Leon: needed by 80 pairs, frees 80
+          Get LAST-11 for Leon: needed by 1 pair, frees 1
+          Of 307 pairs: 40 ready, 180 moved, 81 waiting, 6 blocked
+
+          """,
+      }
+    },
+  )
+}
+
+test "with no room anywhere, plan lists the most needed tools first" with scenarios {
+  with_factories([leon, "Hanoi,MOLD-10;LAST-8;LAST-10"], () => {
+    write_order([
+      "Trail,Hanoi,US,8,D,120", "Trail,Leon,US,10,D,180", "Trail,Leon,US,11,D,120",
+      "Trail,Leon,US,12,D,120", "Trail,Leon,US,12,2E,500", "Trail,Hanoi,US,11,D,1",
+    ])
+    write_room([])
+    expect run_command("plan catalog order.csv --room room.csv") == CommandResult {
+      exit_code: 1,
+      stdout: """
+        Get MOLD-10 for Leon: needed by 420 pairs, frees 0
+        Get LAST-10 for Leon: needed by 180 pairs, frees 180
+        Get LAST-11 for Leon: needed by 120 pairs, frees 120
+        Get LAST-12 for Leon: needed by 120 pairs, frees 120
+        Get MOLD-8 for Hanoi: needed by 120 pairs, frees 120
+        Get LAST-11 for Hanoi: needed by 1 pair, frees 1
+        Of 1,041 pairs: 0 ready, 0 moved, 541 waiting, 500 blocked
+
+        """,
+    }
+  })
+}
+
+test "moving pairs out makes no room" with scenarios {
+  with_factories(["Leon,MOLD-8;LAST-8", "Porto,MOLD-8;LAST-9"], () => {
+    write_order(["Trail,Leon,US,9,D,60", "Trail,Porto,US,8,D,60"])
+    write_room(["Porto,60", "Leon,59"])
+    expect run_command("plan catalog order.csv --room room.csv") == CommandResult {
+      exit_code: 1,
+      stdout: """
+        Move Trail, width D, US 9, 60 pairs: Leon to Porto
+        Get LAST-8 for Porto: needed by 60 pairs, frees 60
+        Of 120 pairs: 0 ready, 60 moved, 60 waiting, 0 blocked
+
+        """,
+    }
+  })
+}
+
+test "a room file that can't be used exits with 2, and says where" with scenarios {
+  with_factories([leon, "Porto,{all_tools}"], () => {
+    write_order(["Trail,Leon,US,10,D,10"])
+    expect run_command("plan catalog order.csv --room room.csv")
+      == CommandResult { exit_code: 2, stderr: "shoeparts: room.csv: no such file or folder\n" }
+
+    write_room(["Porto,10", "Lisbon,10"])
+    expect run_command("plan catalog order.csv --room room.csv") == CommandResult {
+      exit_code: 2,
+      stderr: "shoeparts: room.csv:3: factory Lisbon isn't in factories.csv\n",
+    }
+
+    write_room(["Porto,5", "Porto,5"])
+    expect run_command("plan catalog order.csv --room room.csv") == CommandResult {
+      exit_code: 2,
+      stderr: "shoeparts: room.csv:3: factory Porto is already on an earlier line\n",
+    }
+  })
+}
+
+test "plan prints just its totals if there's nothing to do" with scenarios {
+  with_example(() => {
+    write_order(["Trail,Leon,US,8,D,1"])
+    expect run_command("plan catalog order.csv")
+      == CommandResult { stdout: "Of 1 pair: 1 ready, 0 moved, 0 waiting, 0 blocked\n" }
+
+    write_order([])
+    expect run_command("plan catalog order.csv")
+      == CommandResult { stdout: "Of 0 pairs: 0 ready, 0 moved, 0 waiting, 0 blocked\n" }
   })
 }

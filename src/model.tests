@@ -645,3 +645,19 @@ pub fn World.move_lines(self) -> List<Text> {
 
   lines
 }
+
+// All that `plan` prints.
+pub fn World.plan(self) -> Text {
+  moved = @destinations()
+  totals = ["ready", "moved", "waiting", "blocked"].map(fate => {
+    pairs = @shoes().filter(v => @fate(v, moved) == fate).sum(v => @pairs_of(v))
+    "{pairs.with_commas()} {fate}"
+  })
+
+  tools = @purchases().map(((factory, tool, needed_by, frees)) => {
+    "Get {tool} for {factory}: needed by {needed_by.with_noun("pair")}, frees {frees.with_commas()}"
+  })
+
+  last = "Of {@ordered_pairs().with_noun("pair")}: {totals.join(", ")}\n"
+  (@move_lines() + tools + [last]).join("\n")
+}

@@ -29,6 +29,7 @@ data CheckOptions {
 
 data PlanOptions {
   room: cli.File?,  // a CSV file of how many moved pairs each factory can take in
+  revised: Bool,    // print only the order after the moves, as CSV
 }
 
 Options is cli.Cli { command as "COMMAND" }
@@ -69,9 +70,21 @@ fn check(catalog: Catalog, order: Order, options: CheckOptions) -> (Text, Exit) 
   (output, if found.affected_pairs == 0 { :success } else { :pairs_affected })
 }
 
-fn make_plan(catalog: Catalog, order: Order, room: Room?) -> (Text, Exit) {
+spec fn is_plan(
+  output: Str,
+  catalog: Catalog,
+  order: Order,
+  room: Room?,
+  options: PlanOptions,
+) -> Bool {
   made = plan.of(catalog, order, room)
-  (made.as_text(), if made.is_complete() { :success } else { :pairs_affected })
+  output == if options.revised { made.as_revised_order() } else { made.as_text() }
+}
+
+fn make_plan(catalog: Catalog, order: Order, room: Room?, options: PlanOptions) -> (Text, Exit) {
+  made = plan.of(catalog, order, room)
+  output = if options.revised { made.as_revised_order() } else { made.as_text() }
+  (output, if made.is_complete() { :success } else { :pairs_affected })
 }
 
 // Returns what to print, and how to exit once it's printed.
@@ -87,7 +100,7 @@ fn run(command: Command) -> (Text, Exit) {
     }
     :plan(catalog_folder, order_path, options) => {
       (catalog, order) = read_inputs(catalog_folder, order_path)
-      make_plan(catalog, order, read_room(options.room, catalog))
+      make_plan(catalog, order, read_room(options.room, catalog), options)
     }
   }
 }
@@ -100,7 +113,7 @@ spec fn is_answer(output: Str, command: Command, catalog: Catalog, order: Order)
   match command {
     :check(_, _, options) => is_report(output, catalog, order, options)
     :expand(_, _) => output == expansion.as_csv(catalog, order)
-    :plan(_, _, _) => any room: Room? { output == plan.of(catalog, order, room).as_text() }
+    :plan(_, _, options) => any room: Room? { is_plan(output, catalog, order, room, options) }
   }
 }
 

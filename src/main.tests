@@ -131,7 +131,7 @@ test "expand prints just its header for an empty order" with scenarios {
 }
 
 test "output that's lost to a closed pipe exits with 3, quietly" with scenarios {
-  command = each("check", "check --json", "expand", "plan")
+  command = each("check", "check --json", "expand", "plan", "plan --revised")
   with_example(() => {
     tool = start_command("{command} catalog order.csv")
     tool.close_output()
@@ -319,5 +319,52 @@ test "plan prints just its totals if there's nothing to do" with scenarios {
     write_order([])
     expect run_command("plan catalog order.csv")
       == CommandResult { stdout: "Of 0 pairs: 0 ready, 0 moved, 0 waiting, 0 blocked\n" }
+  })
+}
+
+test "plan can print the revised order, with a line for each shoe" with scenarios {
+  with_factories(
+    [leon, "Porto,{all_tools}", "Hanoi,MOLD-10;LAST-10", "Chennai,{all_tools}"],
+    () => {
+      write_order([
+        "Trail,Leon,US,8,D,40", "Trail,Leon,US,11,D,100", "Trail,Leon,US,12,D,80",
+        "Trail,Leon,US,10,D,50", "Trail,Leon,US,10,2E,30", "Trail,Leon,US,11,2E,1",
+        "Trail,Leon,US,12,2E,6", "Trail,Leon,US,9,D,0", "Trail,Porto,US,11,D,7",
+      ])
+      write_room(["Hanoi,30", "Porto,150"])
+      expect run_command("plan catalog order.csv --room room.csv --revised") == CommandResult {
+        exit_code: 1,
+        stdout: """
+          style,factory,scale,size,width,pairs
+          Trail,Leon,US,8,D,40
+          Trail,Porto,US,11,D,100
+          Trail,Leon,US,12,D,80
+          Trail,Porto,US,10,D,50
+          Trail,Hanoi,US,10,2E,30
+          Trail,Leon,US,11,2E,1
+          Trail,Leon,US,12,2E,6
+          Trail,Porto,US,11,D,7
+
+          """,
+      }
+    },
+  )
+}
+
+test "the revised order has names as they are, and check reads them back" with scenarios {
+  with_example(() => {
+    add_line("catalog/factories.csv", `"=Hue, ""B""",MOLD-10;DIE-L;LAST-10-D`)
+    write_room([`"=Hue, ""B""",1200`])
+    write_order(["Trail,Leon,US,10,D,1200", "@Trail,Léon,US,09,-,3"])
+    revised = run_command("plan catalog order.csv --room room.csv --revised")
+    expect revised == CommandResult {
+      exit_code: 1,
+      stdout: "style,factory,scale,size,width,pairs\n"
+        + `Trail,"=Hue, ""B""",US,10,D,1200`
+        + "\n@Trail,Léon,US,09,-,3\n",
+    }
+
+    write_file("order.csv", revised.stdout)
+    expect run_command("check catalog order.csv").stdout.ends_with("Affected: 3 of 1,203 pairs\n")
   })
 }

@@ -661,3 +661,14 @@ pub fn World.plan(self) -> Text {
   last = "Of {@ordered_pairs().with_noun("pair")}: {totals.join(", ")}\n"
   (@move_lines() + tools + [last]).join("\n")
 }
+
+// All that `plan --revised` prints.
+pub fn World.revised_order(self) -> Text {
+  moved = @destinations()
+  lines = @shoes().map(variant => {
+    factory = moved.get(variant) else variant.factory
+    "{order_cells(Variant { ..variant, factory })},{@pairs_of(variant)}\n"
+  })
+
+  "style,factory,scale,size,width,pairs\n" + lines.join("")
+}

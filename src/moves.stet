@@ -10,6 +10,11 @@ pub type Fate = ready | moved(to: Text) | waiting(lacking: List<Text>) | blocked
 
 pub data PlannedShoe { shoe: Shoe, pairs: Pairs, fate: Fate }
 
+// The shoe as it's ordered once the moves are made.
+pub fn PlannedShoe.revised(self) -> Shoe {
+  if @fate is :moved(to) { Shoe { ..@shoe, factory: to } } else { @shoe }
+}
+
 data AssessedShoe { shoe: Shoe, pairs: Pairs, standing: Standing }
 
 // The result is in the order's sequence. If `room` is none, there's no limit.

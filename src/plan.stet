@@ -1,5 +1,6 @@
 // Where to move pairs and which tools to get, as it's printed.
-import ./catalog { Catalog }
+import csv
+import ./catalog { Catalog, Shoe }
 import ./moves { PlannedShoe }
 import ./orders { Order, Pairs }
 import ./purchases { Purchase }
@@ -55,4 +56,16 @@ pub fn Plan.as_text(self) -> Text {
   text.add("Of {@ordered_pairs.with_noun("pair")}: {ready.with_commas()} ready, ")
   text
     + "{moved.with_commas()} moved, {waiting.with_commas()} waiting, {blocked.with_commas()} blocked\n"
+}
+
+// Unlike `expand`, this puts no mark before a formula, since `check` has to read the names back.
+pub fn Plan.as_revised_order(self) -> Text {
+  var out = csv.Writer.for_programs(',', line_ending: :lf)
+  out.write_row(["style", "factory", "scale", "size", "width", "pairs"])
+  for each in @shoes {
+    Shoe { style, factory, scale, size, width } = each.revised()
+    out.write_row([style, factory, scale, size, width, "{each.pairs}"])
+  }
+
+  out.take_text()
 }

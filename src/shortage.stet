@@ -1,0 +1,51 @@
+// What it means for a shoe to be short, and to need some tools. None of this runs. The code in
+// standings.stet is proved against it.
+import ./blame { has_fault }
+import ./buildable { is_buildable, is_built_as, is_filled, is_met, is_tooled }
+import ./catalog { Catalog, Shoe, Style }
+import ./faults { Fault }
+import ./parts { Tooling }
+import ./positions { Fitting }
+
+// Missing tooling is the shoe's only kind of fault.
+pub spec fn is_short(catalog: Catalog, shoe: Shoe) -> Bool {
+  not is_buildable(catalog, shoe) and every fault: Fault {
+    if has_fault(catalog, shoe, fault) { fault is :missing_tools(_, _, _) }
+  }
+}
+
+// Whether a factory that had this tooling could build the shoe.
+pub spec fn is_buildable_with(catalog: Catalog, shoe: Shoe, tooling: Tooling) -> Bool {
+  style = catalog.styles.get(shoe.style) else return false
+  any fitting: Fitting {
+    is_built_as(catalog, style, shoe, fitting)
+      and every _, position in style.positions { is_filled(catalog, position, fitting) }
+      and every _, fit in style.fits { is_met(catalog, style, fit, fitting) }
+      and every _, position in style.positions { is_tooled(catalog, tooling, position, fitting) }
+  }
+}
+
+// These tools are enough to build the shoe, and it can't do without any of them.
+pub spec fn needs_just(catalog: Catalog, shoe: Shoe, tools: [Text]) -> Bool {
+  tools.all_distinct(tool => tool) and every tooling: Tooling {
+    is_buildable_with(catalog, shoe, tooling) == every tool in tools { tooling.has(tool) }
+  }
+}
+
+// Where a shoe is built makes no difference, apart from the tools that are there.
+pub proof fn only_tools_matter(catalog: Catalog, shoe: Shoe, factory: Text) {
+  claim is_buildable(catalog, Shoe { ..shoe, factory })
+    == (catalog.factories.get(factory) is some(tooling)
+      and is_buildable_with(catalog, shoe, tooling))
+}
+
+pub proof fn lacks_only_tools(catalog: Catalog, style: Style, shoe: Shoe, fitting: Fitting) {
+  require catalog.styles.get(shoe.style) is some(named) and identical(named, style),
+    is_built_as(catalog, style, shoe, fitting)
+  require every _, position in style.positions { is_filled(catalog, position, fitting) }
+  require every _, fit in style.fits { is_met(catalog, style, fit, fitting) }
+  claim every tooling: Tooling {
+    is_buildable_with(catalog, shoe, tooling)
+      == every _, position in style.positions { is_tooled(catalog, tooling, position, fitting) }
+  }
+}

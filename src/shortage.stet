@@ -32,6 +32,19 @@ pub spec fn needs_just(catalog: Catalog, shoe: Shoe, tools: [Text]) -> Bool {
   }
 }
 
+// The shoe's factory lacks each of these tools, and could build it exactly if it got them all.
+pub spec fn lacks_just(catalog: Catalog, shoe: Shoe, lacking: [Text]) -> Bool {
+  own = catalog.factories.get(shoe.factory) else return false
+  lacking.size > 0
+    and lacking.all_distinct(tool => tool)
+    and every tool in lacking { not own.has(tool) }
+    and every tooling: Tooling {
+      if every tool in own { tooling.has(tool) } {
+        is_buildable_with(catalog, shoe, tooling) == every tool in lacking { tooling.has(tool) }
+      }
+    }
+}
+
 // Where a shoe is built makes no difference, apart from the tools that are there.
 pub proof fn only_tools_matter(catalog: Catalog, shoe: Shoe, factory: Text) {
   claim is_buildable(catalog, Shoe { ..shoe, factory })

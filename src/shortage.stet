@@ -62,3 +62,9 @@ pub proof fn lacks_only_tools(catalog: Catalog, style: Style, shoe: Shoe, fittin
       == every _, position in style.positions { is_tooled(catalog, tooling, position, fitting) }
   }
 }
+
+// The same is true once factories have got more tools.
+pub proof fn only_tools_change(catalog: Catalog, factories: Map<Text, Tooling>, shoe: Shoe) {
+  claim is_buildable(Catalog { ..catalog, factories }, shoe)
+    == (factories.get(shoe.factory) is some(tooling) and is_buildable_with(catalog, shoe, tooling))
+}

@@ -7,8 +7,20 @@ import ./orders { Order }
 import ./room_file { Room }
 import ./shortage { is_short, lacks_just }
 
+pub spec fn are_fates_of(
+  catalog: Catalog,
+  order: Order,
+  room: Room?,
+  planned: [PlannedShoe],
+) -> Bool {
+  are_shoes_of(order, planned)
+    and every each in planned { is_true_fate(catalog, each) }
+    and is_within_room(room, planned)
+    and every at, each in planned { is_best_choice(catalog, order, room, planned[..at], each) }
+}
+
 // Each ordered shoe is there once, with all its pairs, in the order's sequence.
-pub spec fn are_shoes_of(order: Order, planned: [PlannedShoe]) -> Bool {
+spec fn are_shoes_of(order: Order, planned: [PlannedShoe]) -> Bool {
   planned.size == order.shoes.size and every at, entry in order.shoes.entry_list() {
     planned[at].shoe == entry.key and planned[at].pairs == entry.value
   }

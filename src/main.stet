@@ -82,6 +82,10 @@ spec fn is_plan(
 }
 
 fn make_plan(catalog: Catalog, order: Order, room: Room?, options: PlanOptions) -> (Text, Exit) {
+  claim result.1
+    == if plan.of(catalog, order, room).can_be_built(catalog) { :success } else { :pairs_affected }
+  claim is_plan(result.0, catalog, order, room, options)
+
   made = plan.of(catalog, order, room)
   output = if options.revised { made.as_revised_order() } else { made.as_text() }
   (output, if made.is_complete() { :success } else { :pairs_affected })
@@ -113,7 +117,9 @@ spec fn is_answer(output: Str, command: Command, catalog: Catalog, order: Order)
   match command {
     :check(_, _, options) => is_report(output, catalog, order, options)
     :expand(_, _) => output == expansion.as_csv(catalog, order)
-    :plan(_, _, options) => any room: Room? { is_plan(output, catalog, order, room, options) }
+    :plan(_, _, options) => any read_room(_, _) returned room {
+      is_plan(output, catalog, order, room, options)
+    }
   }
 }
 
@@ -121,11 +127,24 @@ spec fn is_check_asked() -> Bool {
   any cli.read<Options>(_, _, _, _, _) returned options { options.command is :check(_, _, _) }
 }
 
+spec fn is_plan_asked() -> Bool {
+  any cli.read<Options>(_, _, _, _, _) returned options { options.command is :plan(_, _, _) }
+}
+
 fn main() -> u8 {
   // A script that runs `check` can trust a 0 or a 1, for the catalog and the order that were read.
   claim if result <= 1 {
     not is_check_asked()
       or any read_inputs(_, _) returned inputs { (result == 0) == inputs.1.can_be_built(inputs.0) }
+  }
+
+  // So can one that runs `plan`, for the order after its moves.
+  claim if result <= 1 {
+    not is_plan_asked() or any read_inputs(_, _) returned inputs {
+      any read_room(_, _) returned room {
+        (result == 0) == plan.of(inputs.0, inputs.1, room).can_be_built(inputs.0)
+      }
+    }
   }
 
   // Neither code is given for output that was cut short, or isn't what was asked of those inputs.

@@ -4,7 +4,7 @@ part proofs/moves
 import ./buildable { is_buildable }
 import ./catalog { Catalog, Shoe }
 import ./fates {
-  are_shoes_of, could_take, is_as_good, is_best_choice, is_true_fate, is_within_reach,
+  are_fates_of, could_take, is_as_good, is_best_choice, is_true_fate, is_within_reach,
   is_within_room, pairs_moved_to, pairs_within_reach,
 }
 import ./orders { Order, Pairs }
@@ -27,10 +27,7 @@ data AssessedShoe { shoe: Shoe, pairs: Pairs, standing: Standing }
 
 // If `room` is none, there's no limit.
 pub fn of(catalog: Catalog, order: Order, room: Room?) -> List<PlannedShoe> {
-  claim are_shoes_of(order, result)
-  claim every each in result { is_true_fate(catalog, each) }
-  claim is_within_room(room, result)
-  claim every at, each in result { is_best_choice(catalog, order, room, result[..at], each) }
+  claim are_fates_of(catalog, order, room, result)
 
   assessed = order.shoes.map((shoe, pairs) => AssessedShoe {
     shoe,

@@ -1,6 +1,9 @@
 // Where to move pairs and which tools to get, as it's printed.
 import csv
+import ./buildable { is_buildable }
 import ./catalog { Catalog, Shoe }
+import ./fates { are_fates_of }
+import ./freeing { are_needed_as_said, frees_as_said, waiting_pairs }
 import ./moves { PlannedShoe }
 import ./orders { Order, Pairs }
 import ./purchases { Purchase }
@@ -18,7 +21,32 @@ pub data Plan {
 }
 
 pub fn of(catalog: Catalog, order: Order, room: Room?) -> Plan {
+  spec totals = result.totals
+  claim are_fates_of(catalog, order, room, result.shoes)
+  claim are_totals_of(result.shoes, totals) and result.ordered_pairs == order.total
+
+  // No pair is lost, or counted twice.
+  claim totals.ready + totals.moved + totals.waiting + totals.blocked == order.total
+
+  // No good pair is disturbed, and the moves leave no surprise for `check` to find.
+  claim every each in result.shoes {
+    if is_buildable(catalog, each.shoe) { each.revised() == each.shoe }
+  }
+
+  claim totals.waiting + totals.blocked
+    == result.shoes.sum(each => if is_buildable(catalog, each.revised()) { 0 } else { each.pairs })
+  claim result.is_complete() == result.can_be_built(catalog)
+
+  claim are_needed_as_said(result.shoes, result.purchases)
+  claim frees_as_said(catalog, result.shoes, result.purchases)
+  claim result.purchases.sum(line => line.frees) == totals.waiting
+
   shoes = moves.of(catalog, order, room)
+  prove shoes.map(each => each.pairs) == order.shoes.values()
+  prove every each in shoes {
+    each.pairs > 0 and is_buildable(catalog, each.revised()) == (each.fate is :ready | :moved(_))
+  }
+
   Plan {
     transfers: transfers.of(catalog, shoes),
     purchases: purchases.of(catalog, shoes),
@@ -28,7 +56,23 @@ pub fn of(catalog: Catalog, order: Order, room: Room?) -> Plan {
   }
 }
 
+// Whether every shoe can be built once the moves are made.
+pub spec fn Plan.can_be_built(self, catalog: Catalog) -> Bool {
+  every each in @shoes { is_buildable(catalog, each.revised()) }
+}
+
+spec fn are_totals_of(shoes: [PlannedShoe], totals: Totals) -> Bool {
+  totals.ready == shoes.sum(each => if each.fate is :ready { each.pairs } else { 0 })
+    and totals.moved == shoes.sum(each => if each.fate is :moved(_) { each.pairs } else { 0 })
+    and totals.waiting == waiting_pairs(shoes)
+    and totals.blocked == shoes.sum(each => if each.fate is :blocked { each.pairs } else { 0 })
+}
+
 fn totals_of(shoes: [PlannedShoe]) -> Totals {
+  claim are_totals_of(shoes, result)
+  claim result.ready + result.moved + result.waiting + result.blocked
+    == shoes.sum(each => each.pairs)
+
   var totals = Totals {}
   for each in shoes {
     match each.fate {

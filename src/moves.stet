@@ -155,11 +155,6 @@ fn ranked(
   claim is_ranking(catalog, order, style, result)
 
   places = List.filled_by(scores.size, at => at).sorted_by(at => (-scores[at], at))
-  prove every at in 0..scores.size { places.has(at) }
-  prove every at in places {
-    0 <= at < scores.size and catalog.factories.position(catalog.factories.key_at(at)) == at
-  }
-
   places.map(at => "{catalog.factories.key_at(at)}")
 }
 

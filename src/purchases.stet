@@ -96,14 +96,12 @@ fn with_frees(unfreed: [Purchase], planned: [PlannedShoe]) -> List<Purchase> {
   var places = Map<Want, Int>()
   for at, line in unfreed {
     invariant every want, place in places { 0 <= place < at and unfreed[place].want == want }
-    invariant every done in unfreed[..at] { places.has(done.want) }
 
     places[line.want] = at
   }
 
   var listed = copy unfreed
   for at, each in planned {
-    invariant are_same_lines(unfreed, listed)
     invariant every count in 0..=listed.size {
       listed[..count].sum(line => line.frees) == covered_pairs(planned[..at], unfreed[..count])
     }

@@ -29,18 +29,6 @@ proof fn tooled_is_within_reach(
       .sum(each => counted(catalog.factories[factory], each))
     == pairs_within_reach(catalog, order, style, factory)
 
-  prove every each in assessed {
-    is_buildable(catalog, Shoe { ..each.shoe, factory })
-      == shortage.is_buildable_with(catalog, each.shoe, catalog.factories[factory])
-  } by {
-    shortage.only_tools_matter(catalog, each.shoe, factory)
-  }
-
-  filter_sum(
-    assessed,
-    each => each.shoe.style == style,
-    each => counted(catalog.factories[factory], each),
-  )
   prove assessed.map(each => if each.shoe.style == style {
     counted(catalog.factories[factory], each)
   } else {

@@ -33,9 +33,6 @@ proof fn covered_is_buildable(
       and is_buildable(Catalog { ..catalog, factories }, planned.shoe))
 
   shortage.only_tools_change(catalog, factories, planned.shoe)
-  if planned.fate is :waiting(lacking) {
-    prove every tool in lacking { lacks(planned, Want { factory: planned.shoe.factory, tool }) }
-  }
 }
 
 proof fn covered_is_freed(
@@ -54,7 +51,6 @@ proof fn covered_is_freed(
   claim frees_as_said(catalog, planned, listed)
   claim listed.sum(line => line.frees) == waiting_pairs(planned)
 
-  prove every want: Want { is_listed(listed, want) == is_listed(unfreed, want) }
   prove every count in 0..=listed.size {
     every factories: Map<Text, Tooling> {
       if have_got(catalog, factories, listed[..count]) {
@@ -63,11 +59,6 @@ proof fn covered_is_freed(
       }
     }
   } by {
-    prove every want: Want {
-      is_listed(listed[..count], want) == is_listed(unfreed[..count], want)
-    }
-
-    prove have_got(catalog, factories, unfreed[..count])
     prove every each in planned {
       is_covered(each, unfreed[..count])
         == (each.fate is :waiting(_) and is_buildable(Catalog { ..catalog, factories }, each.shoe))
@@ -76,6 +67,5 @@ proof fn covered_is_freed(
     }
   }
 
-  prove every each in planned { is_covered(each, unfreed) == (each.fate is :waiting(_)) }
   prove listed[..listed.size] == listed and unfreed[..listed.size] == unfreed
 }

@@ -2,6 +2,7 @@ import ./catalog_files
 import ./expansion
 import ./model { World }
 import ./order_file
+import ./plan
 import ./problems { Kind }
 import ./sheets { BadInput, Sheet }
 
@@ -83,4 +84,9 @@ test "a damaged file is refused or checked, and never crashes the checker" (
   expect found.affected_pairs <= found.failures.sum(f => f.pairs)
   expect found.as_text().ends_with("of {order.total.with_noun("pair")}\n")
   expect expansion.as_csv(catalog, order).lines().size > order.shoes.size
+
+  made = plan.of(catalog, order, none)
+  expect made.totals.ready == found.ordered_pairs - found.affected_pairs
+  expect made.as_text().lines().size == made.transfers.size + made.purchases.size + 1
+  expect made.as_revised_order().lines().size == order.shoes.size + 1
 }

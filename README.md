@@ -2,12 +2,14 @@
 
 `shoeparts` expands a shoe's parts list over every ordered size and width. It finds missing parts,
 mismatched shared molds and factories that lack the right tooling, and reports them as size ranges
-with the number of pairs affected.
+with the number of pairs affected. It also plans where to move pairs that only lack tooling, and which
+tools to get.
 
     stet build                                             # writes tmp/main
     tmp/main check example/catalog example/order.csv       # what can't be built, and why
     tmp/main check example/catalog example/order.csv --json
     tmp/main expand example/catalog example/order.csv      # each shoe's parts, as CSV
+    tmp/main plan example/catalog example/order.csv        # where to move pairs, and what to get
 
 Here is part of [the example's report](example/report.txt):
 
@@ -24,6 +26,29 @@ Failures can overlap, as those two do, but the total counts each pair once. `che
 every pair can be built, and 1 if not. `expand` only looks parts up: it tests no fits or tools, and
 exits with 0 whatever it finds. Both exit with 2 for input that they can't use, and 3 if their
 output was lost.
+
+## Planning
+    shoeparts plan CATALOG ORDER [--room FILE] [--revised]
+
+A shoe is *ready* if it has no fault, *short* if missing tooling is its only kind of fault, and
+otherwise *blocked*. Each short shoe is *moved*, whole, to a factory that has all its tools and room
+for all its pairs. If there's none it's *waiting*, and the tools that it lacks are listed. This is the
+example's plan, with `--room example/room.csv`:
+
+    Move Trail, width D, US 10, 180 pairs: Leon to Porto
+    Get LAST-10.5-D for Leon: needed by 120 pairs, frees 0
+    Get MOLD-10 for Leon: needed by 120 pairs, frees 120
+    Of 1,822 pairs: 950 ready, 180 moved, 120 waiting, 572 blocked
+
+- Shoes take their turns in the order's sequence. To keep a style together, each goes to the factory
+  that has the tools for the most short pairs of its style.
+- "Frees" is the waiting pairs that can be built with that tool, once those above it have been got.
+- `--room` names a CSV file with the columns `factory` and `pairs`: how many moved pairs each factory
+  can take in. One that isn't listed takes none. Without `--room` there's no limit.
+- `--revised` prints only the order after the moves, for `check` to read. Its names are written as
+  they are, so a spreadsheet would run one that looks like a formula.
+
+`plan` exits with 0 if nothing is waiting or blocked, and else with 1. Its 2 and 3 are as for `check`.
 
 ## The input
 The order is one CSV file, with the columns `style`, `factory`, `scale`, `size`, `width` and
@@ -46,8 +71,9 @@ width in that position of the style. Only the fits in fits.csv are tested, so **
 passes without any being tested,** and with no warning. NOTES.md has the finer rules.
 
 ## What's proved, and what's tested
-The proofs start from the catalog and the order once they've been read from their files, and hold
-for any of those. They're about runs that finish: that the program never crashes is only tested.
+The proofs start from the catalog, the order and any room once they've been read from their files,
+and hold for any of those. They're about runs that finish: that the program never crashes is only
+tested.
 
 **Proved of each shoe**
 - It has no faults exactly when all of this holds (src/buildable.stet spells it out):
@@ -84,6 +110,20 @@ for any of those. They're about runs that finish: that the program never crashes
 
 If `expand` exits with 0, all of its CSV was printed.
 
+**Proved of `plan`**, before it's written as text or CSV
+- Each ordered shoe is exactly one of ready, moved, waiting and blocked, and the four totals are the
+  pairs of those shoes. They add up to the order's.
+- A shoe moves only if it's short where it was, and can be built where it goes. No factory takes in
+  more than its room.
+- A short shoe waits only if no factory has its tools and room left at its turn. If several do, it
+  goes to the one that NOTES.md says (src/fates.stet).
+- Once the moves are made, the shoes that can't be built hold just the waiting and blocked pairs.
+- There's one line for each factory and tool that waiting shoes lack, with the pairs that need it.
+  Getting the tools down to any line frees exactly as many waiting pairs as those lines say, and the
+  whole list frees them all (src/freeing.stet).
+- An exit code of 0 means that every pair can be built once the moves are made, and 1 that some can't.
+  Either means that the plan was printed whole, in the form that was asked for.
+
 **Checked at run time,** as the catalog is built: a scale's sizes differ, a parts list row covers at
 least one size and width, and a fit names positions of its style.
 
@@ -95,7 +135,11 @@ least one size and width, and a fit names positions of its style.
 - The order of the ranges, and all of the text report: that it shows every range and the totals, as
   the JSON is proved to, and how it's laid out.
 - `expand`'s CSV, its `built_size` and `pairs`, and that it goes through every shoe.
+- Joining `plan`'s moves into ranges, the order of its lines, and its text. So each shoe is proved to
+  get the right factory, but only tested to be in the right "Move" line.
+- The revised order's CSV, and that `check` reads it back and finds just the waiting and blocked pairs.
 
-On random files with every kind of fault, the tests compare the whole text report and every cell of
-`expand` with a plain model's. They also read those files in other layouts and with stray spaces,
-feed the checker damaged files, and run the built program on an order of 120,000 lines.
+On random files with every kind of fault, the tests compare the whole text report, every cell of
+`expand` and both forms of the plan with a plain model's. They also read the catalog and the order in
+other layouts and with stray spaces, and feed the checker and the planner damaged files. The built
+program is made to check an order of 120,000 lines, and to plan one of 150,000 in 3,000 styles.

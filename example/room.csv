@@ -1,0 +1,2 @@
+factory,pairs
+Porto,200

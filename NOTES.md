@@ -14,10 +14,10 @@ None.
 7. A reported range holds only sizes that have the fault, and its pairs are those of its sizes.
 8. Each fault of an ordered shoe is in exactly one range, and names what's really at fault.
 9. `check` exits with 0 only if every ordered pair can be built.
-10. A pair moves only if it couldn't be built where it was, and can be where it goes. No factory takes
-    in more than its room.
-11. Every ordered pair is exactly one of ready, moved, waiting and blocked. Checking the revised order
-    finds just the waiting and blocked pairs affected.
+10. A pair moves only if it couldn't be built where it was, and can be where it goes. No factory
+    takes in more than its room.
+11. Every ordered pair is exactly one of ready, moved, waiting and blocked. Checking the revised
+    order finds just the waiting and blocked pairs affected.
 12. Getting the listed tools, down to any line, frees exactly as many waiting pairs as those lines
     say. The whole list frees them all.
 
@@ -51,8 +51,8 @@ None.
   that position may bring other faults to light.
 - A range is in the scale of the order, and is for one style, factory and width. A size that wasn't
   ordered ends it, as one that passed does.
-- What a shared mold serves is given for each width, ordered or not, as in `US 8 in B; US 9 in D, 2E`.
-  Widths that have the same sizes are named together.
+- What a shared mold serves is given for each width, ordered or not, as in `US 8 in B; US 9 in D,
+  2E`. Widths that have the same sizes are named together.
 - Names match exactly, apart from spaces of any kind around them. Their case counts, and so do
   invisible characters and the way that an accent is encoded.
 - Column names may be in any case and order. Other columns are ignored, even if their names repeat.
@@ -69,9 +69,10 @@ None.
 - A shoe is *ready* if it has no fault, *short* if missing tooling is its only kind of fault, and
   otherwise *blocked*, as it is at an unknown factory. Only short shoes move or call for tools.
 - Short shoes are taken in `expand`'s sequence, which is that of each shoe's first line with any
-  pairs. Each moves whole, to a factory with all its tools and room left for all its pairs, or waits.
-- Of those factories, it goes to the one that has all the tools for the most short pairs of its style
-  in the whole order, regardless of room. Ties go to the one that factories.csv names first.
+  pairs. Each moves whole, to a factory with all its tools and room left for all its pairs, or
+  waits.
+- Of those factories, it goes to the one that has all the tools for the most short pairs of its
+  style in the whole order, regardless of room. Ties go to the one that factories.csv names first.
 - A factory that the room file doesn't list takes nothing in, and moving pairs out makes no room. An
   unknown or repeated factory there is an input error. Without the file there's no limit.
 - A range of moves is for one style, width, scale and two factories. Ranges are printed in the
@@ -81,5 +82,5 @@ None.
   tool for several parts counts once.
 - A tool frees the waiting pairs that can then be built where they were ordered. Moves that it would
   make possible aren't counted.
-- The revised order has one line for each shoe, so a moved shoe isn't merged with the same one at its
-  new factory. Its names are written as they are, even formulas.
+- The revised order has one line for each shoe, so a moved shoe isn't merged with the same one at
+  its new factory. Its names are written as they are, even formulas.

@@ -2,8 +2,8 @@
 
 `shoeparts` expands a shoe's parts list over every ordered size and width. It finds missing parts,
 mismatched shared molds and factories that lack the right tooling, and reports them as size ranges
-with the number of pairs affected. It also plans where to move pairs that only lack tooling, and which
-tools to get.
+with the number of pairs affected. It also plans where to move pairs that only lack tooling, and
+which tools to get.
 
     stet build                                             # writes tmp/main
     tmp/main check example/catalog example/order.csv       # what can't be built, and why
@@ -32,8 +32,8 @@ output was lost.
 
 A shoe is *ready* if it has no fault, *short* if missing tooling is its only kind of fault, and
 otherwise *blocked*. Each short shoe is *moved*, whole, to a factory that has all its tools and room
-for all its pairs. If there's none it's *waiting*, and the tools that it lacks are listed. This is the
-example's plan, with `--room example/room.csv`:
+for all its pairs. If there's none it's *waiting*, and the tools that it lacks are listed. This is
+the example's plan, with `--room example/room.csv`:
 
     Move Trail, width D, US 10, 180 pairs: Leon to Porto
     Get LAST-10.5-D for Leon: needed by 120 pairs, frees 0
@@ -43,12 +43,13 @@ example's plan, with `--room example/room.csv`:
 - Shoes take their turns in the order's sequence. To keep a style together, each goes to the factory
   that has the tools for the most short pairs of its style.
 - "Frees" is the waiting pairs that can be built with that tool, once those above it have been got.
-- `--room` names a CSV file with the columns `factory` and `pairs`: how many moved pairs each factory
-  can take in. One that isn't listed takes none. Without `--room` there's no limit.
+- `--room` names a CSV file with the columns `factory` and `pairs`: how many moved pairs each
+  factory can take in. One that isn't listed takes none. Without `--room` there's no limit.
 - `--revised` prints only the order after the moves, for `check` to read. Its names are written as
   they are, so a spreadsheet would run one that looks like a formula.
 
-`plan` exits with 0 if nothing is waiting or blocked, and else with 1. Its 2 and 3 are as for `check`.
+`plan` exits with 0 if nothing is waiting or blocked, and else with 1. Its 2 and 3 are as for
+`check`.
 
 ## The input
 The order is one CSV file, with the columns `style`, `factory`, `scale`, `size`, `width` and
@@ -121,8 +122,8 @@ If `expand` exits with 0, all of its CSV was printed.
 - There's one line for each factory and tool that waiting shoes lack, with the pairs that need it.
   Getting the tools down to any line frees exactly as many waiting pairs as those lines say, and the
   whole list frees them all (src/freeing.stet).
-- An exit code of 0 means that every pair can be built once the moves are made, and 1 that some can't.
-  Either means that the plan was printed whole, in the form that was asked for.
+- An exit code of 0 means that every pair can be built once the moves are made, and 1 that some
+  can't. Either means that the plan was printed whole, in the form that was asked for.
 
 **Checked at run time,** as the catalog is built: a scale's sizes differ, a parts list row covers at
 least one size and width, and a fit names positions of its style.
@@ -135,11 +136,13 @@ least one size and width, and a fit names positions of its style.
 - The order of the ranges, and all of the text report: that it shows every range and the totals, as
   the JSON is proved to, and how it's laid out.
 - `expand`'s CSV, its `built_size` and `pairs`, and that it goes through every shoe.
-- Joining `plan`'s moves into ranges, the order of its lines, and its text. So each shoe is proved to
-  get the right factory, but only tested to be in the right "Move" line.
-- The revised order's CSV, and that `check` reads it back and finds just the waiting and blocked pairs.
+- Joining `plan`'s moves into ranges, the order of its lines, and its text. So each shoe is proved
+  to get the right factory, but only tested to be in the right "Move" line.
+- The revised order's CSV, and that `check` reads it back and finds just the waiting and blocked
+  pairs.
 
 On random files with every kind of fault, the tests compare the whole text report, every cell of
-`expand` and both forms of the plan with a plain model's. They also read the catalog and the order in
-other layouts and with stray spaces, and feed the checker and the planner damaged files. The built
-program is made to check an order of 120,000 lines, and to plan one of 150,000 in 3,000 styles.
+`expand` and both forms of the plan with a plain model's. They also read the catalog and the order
+in other layouts and with stray spaces, and feed the checker and the planner damaged files. The
+built program is made to check an order of 120,000 lines, and to plan one of 150,000 in 3,000
+styles.

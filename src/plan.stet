@@ -97,9 +97,9 @@ pub fn Plan.as_text(self) -> Text {
   }
 
   Totals { ready, moved, waiting, blocked } = @totals
-  text.add("Of {@ordered_pairs.with_noun("pair")}: {ready.with_commas()} ready, ")
-  text
-    + "{moved.with_commas()} moved, {waiting.with_commas()} waiting, {blocked.with_commas()} blocked\n"
+  text.add("Of {@ordered_pairs.with_noun("pair")}: ")
+  text.add("{ready.with_commas()} ready, {moved.with_commas()} moved, ")
+  text + "{waiting.with_commas()} waiting, {blocked.with_commas()} blocked\n"
 }
 
 // Unlike `expand`, this puts no mark before a formula, since `check` has to read the names back.

@@ -11,7 +11,8 @@ None.
 4. A shoe never passes at a factory that lacks a tool for one of its parts.
 5. A shoe that can be built is never reported.
 6. A pair with several faults counts once in the total of affected pairs, and no pair is lost.
-7. A reported range holds only sizes that have the fault, and its pairs are those of its sizes.
+7. A reported range begins and ends at ordered sizes, and every ordered size in it has the fault.
+   Its pairs are those that were ordered in it. It says nothing of sizes that weren't ordered.
 8. Each fault of an ordered shoe is in exactly one range, and names what's really at fault.
 9. `check` exits with 0 only if every ordered pair can be built.
 10. A pair moves only if it couldn't be built where it was, and can be where it goes. No factory
@@ -20,6 +21,8 @@ None.
     order finds just the waiting and blocked pairs affected.
 12. Getting the listed tools, down to any line, frees exactly as many waiting pairs as those lines
     say. The whole list frees them all.
+13. Each moved pair is in exactly one "Move" line, and every ordered size in that line's range makes
+    its move.
 
 ## Other rules
 - A conversion is never read backward, or chained through a third scale. Tables round, so either
@@ -49,10 +52,15 @@ None.
 - A shoe whose style, size or width can't be resolved has only that fault.
 - Fits and tools aren't tested for a position that doesn't have exactly one actual part, so mending
   that position may bring other faults to light.
-- A range is in the scale of the order, and is for one style, factory and width. A size that wasn't
-  ordered ends it, as one that passed does.
+- A range is in the scale of the order, and is for one style, factory and width. It runs on over
+  sizes of which the order has no pairs for that style, factory, width and scale, whether or not
+  they could be built. An ordered size without the failure ends it, even one that has other faults.
+  A size that isn't in its scale stands alone.
+- The details under a range join in the same way, where their words are the same. A size that wasn't
+  ordered gets no detail, and adds nothing to "built as".
 - What a shared mold serves is given for each width, ordered or not, as in `US 8 in B; US 9 in D,
-  2E`. Widths that have the same sizes are named together.
+  2E`. Widths that have the same sizes are named together. These ranges end at any size that the
+  mold doesn't serve.
 - Names match exactly, apart from spaces of any kind around them. Their case counts, and so do
   invisible characters and the way that an accent is encoded.
 - Column names may be in any case and order. Other columns are ignored, even if their names repeat.
@@ -75,8 +83,9 @@ None.
   style in the whole order, regardless of room. Ties go to the one that factories.csv names first.
 - A factory that the room file doesn't list takes nothing in, and moving pairs out makes no room. An
   unknown or repeated factory there is an input error. Without the file there's no limit.
-- A range of moves is for one style, width, scale and two factories. Ranges are printed in the
-  sequence in which `expand` lists their smallest sizes.
+- A range of moves is for one style, width, scale and two factories. It runs on over sizes that
+  weren't ordered from the factory that it leaves, and an ordered size that doesn't make the same
+  move ends it. Ranges are printed in the sequence in which `expand` lists their smallest sizes.
 - Tools are listed for the factory where a waiting shoe was ordered: those that the most pairs need
   first, then in the catalog's sequence of factories, then by character code. A shoe that needs one
   tool for several parts counts once.

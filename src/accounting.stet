@@ -8,23 +8,28 @@ import ./problems { Complaint, is_justified }
 
 pub spec fn is_true_account(catalog: Catalog, order: Order, listed: [Failure]) -> Bool {
   are_true_and_apart(catalog, order, listed) and every complaint: Complaint {
-    is_reported(catalog, listed, complaint) == is_due(catalog, order, complaint)
+    is_reported(catalog, order, listed, complaint) == is_due(catalog, order, complaint)
   }
 }
 
 pub spec fn are_true_and_apart(catalog: Catalog, order: Order, listed: [Failure]) -> Bool {
   every failure in listed { is_true_range(catalog, order, failure) } and every i, a in listed {
-    every j, b in listed { i == j or not overlap(catalog, a, b) }
+    every j, b in listed { i == j or not overlap(catalog, order, a, b) }
   }
 }
 
-pub spec fn is_reported(catalog: Catalog, listed: [Failure], complaint: Complaint) -> Bool {
-  any failure in listed { makes(catalog, failure, complaint) }
+pub spec fn is_reported(
+  catalog: Catalog,
+  order: Order,
+  listed: [Failure],
+  complaint: Complaint,
+) -> Bool {
+  any failure in listed { makes(catalog, order, failure, complaint) }
 }
 
-// Whether some range takes in this shoe, for any reason.
-pub spec fn is_named(catalog: Catalog, listed: [Failure], shoe: Shoe) -> Bool {
-  any failure in listed {
+// Whether the shoe was ordered and some range takes it in, for any reason.
+pub spec fn is_named(catalog: Catalog, order: Order, listed: [Failure], shoe: Shoe) -> Bool {
+  order.shoes.has(shoe) and any failure in listed {
     sizes_of(catalog, failure).has(shoe.size) and complaint_in(failure, shoe.size).shoe == shoe
   }
 }
@@ -34,37 +39,52 @@ pub spec fn is_due(catalog: Catalog, order: Order, complaint: Complaint) -> Bool
   order.shoes.has(complaint.shoe) and is_justified(catalog, complaint)
 }
 
-// Each size was ordered and has the problem, and the pairs are those that were ordered in them.
+// The first and last sizes were ordered, each size that was ordered has the problem, and the pairs
+// are those that were ordered in them.
 pub spec fn is_true_range(catalog: Catalog, order: Order, failure: Failure) -> Bool {
   sizes = sizes_of(catalog, failure)
   sizes.size > 0
-    and every size in sizes { is_due(catalog, order, complaint_in(failure, size)) }
+    and is_ordered(order, failure, failure.first_size)
+    and is_ordered(order, failure, failure.last_size)
+    and every size in sizes {
+      if is_ordered(order, failure, size) { is_justified(catalog, complaint_in(failure, size)) }
+    }
     and failure.pairs == sizes.sum(size => order.shoes.get(complaint_in(failure, size).shoe) else 0)
     and not could_grow(catalog, order, failure)
 }
 
-// The size just below the range, or the one just above it, belongs in it too.
+// The nearest ordered size below the range, or the nearest above it, belongs in it too.
 pub spec fn could_grow(catalog: Catalog, order: Order, failure: Failure) -> Bool {
   scale = catalog.scales.get(failure.scale) else return false
+  first = scale.labels.find(failure.first_size) else return false
+  last = scale.labels.find(failure.last_size) else return false
   any rank, size in scale.labels {
-    (scale.labels.get(rank + 1) == failure.first_size
-        or scale.labels.get(rank - 1) == failure.last_size)
+    not (first <= rank <= last)
       and is_due(catalog, order, complaint_in(failure, size))
+      and every between, other in scale.labels {
+        if rank < between < first or last < between < rank { not is_ordered(order, failure, other) }
+      }
   }
 }
 
-spec fn overlap(catalog: Catalog, a: Failure, b: Failure) -> Bool {
+spec fn is_ordered(order: Order, failure: Failure, size: Text) -> Bool {
+  order.shoes.has(complaint_in(failure, size).shoe)
+}
+
+spec fn overlap(catalog: Catalog, order: Order, a: Failure, b: Failure) -> Bool {
   any complaint: Complaint {
-    makes(catalog, a, complaint) and makes(catalog, b, complaint)
+    makes(catalog, order, a, complaint) and makes(catalog, order, b, complaint)
   }
 }
 
-pub spec fn makes(catalog: Catalog, failure: Failure, complaint: Complaint) -> Bool {
-  sizes_of(catalog, failure).has(complaint.shoe.size)
+// A range says nothing of the sizes in it that weren't ordered.
+pub spec fn makes(catalog: Catalog, order: Order, failure: Failure, complaint: Complaint) -> Bool {
+  order.shoes.has(complaint.shoe)
+    and sizes_of(catalog, failure).has(complaint.shoe.size)
     and complaint_in(failure, complaint.shoe.size) == complaint
 }
 
-// The sizes that a reader takes the range to mean.
+// The sizes that the range runs over, ordered or not.
 pub spec fn sizes_of(catalog: Catalog, failure: Failure) -> [Text] {
   if failure.first_size == failure.last_size { return [failure.first_size] }
   scale = catalog.scales.get(failure.scale) else return []
@@ -82,13 +102,13 @@ pub spec fn complaint_in(failure: Failure, size: Text) -> Complaint {
 pub proof fn join(catalog: Catalog, order: Order, a: [Failure], b: [Failure]) {
   require are_true_and_apart(catalog, order, a), are_true_and_apart(catalog, order, b)
   require every complaint: Complaint {
-    not (is_reported(catalog, a, complaint) and is_reported(catalog, b, complaint))
+    not (is_reported(catalog, order, a, complaint) and is_reported(catalog, order, b, complaint))
   }
 
   claim are_true_and_apart(catalog, order, a + b)
   claim every complaint: Complaint {
-    is_reported(catalog, a + b, complaint)
-      == (is_reported(catalog, a, complaint) or is_reported(catalog, b, complaint))
+    is_reported(catalog, order, a + b, complaint)
+      == (is_reported(catalog, order, a, complaint) or is_reported(catalog, order, b, complaint))
   }
 }
 
@@ -100,7 +120,8 @@ pub proof fn names_the_failed(
 ) {
   require order.fails_as(catalog, failed), is_true_account(catalog, order, listed)
   claim every shoe: Shoe {
-    is_named(catalog, listed, shoe) == (order.shoes.has(shoe) and not is_buildable(catalog, shoe))
+    is_named(catalog, order, listed, shoe)
+      == (order.shoes.has(shoe) and not is_buildable(catalog, shoe))
   }
 
   prove every complaint: Complaint {
@@ -109,7 +130,12 @@ pub proof fn names_the_failed(
     problems.buildable_has_no_complaint(catalog, complaint)
   }
 
-  prove every each in failed { is_named(catalog, listed, each.shoe) } by {
-    prove is_reported(catalog, listed, problems.complaint_of(catalog, each.shoe, each.faults[0]))
+  prove every each in failed { is_named(catalog, order, listed, each.shoe) } by {
+    prove is_reported(
+      catalog,
+      order,
+      listed,
+      problems.complaint_of(catalog, each.shoe, each.faults[0]),
+    )
   }
 }

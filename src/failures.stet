@@ -10,9 +10,11 @@ import ./hits { Hits, Topic, is_in_place, key_of, topic_of }
 import ./orders { FailedShoe, Order, Pairs }
 import ./problems { Complaint, Kind }
 import ./ranges { Range }
-import ./sizes
+import ./series
+import ./sizes { Rank }
 
-// One problem, in every size from the first to the last. Sizes are in the scale of the order.
+// One problem, in every ordered size from the first to the last. Sizes are in the scale of the
+// order.
 pub data Failure {
   style: Text,
   factory: Text,
@@ -36,20 +38,21 @@ pub data Detail {
 }
 
 // The result is sorted, so it doesn't depend on the order of the lines that were ordered.
-pub fn of(catalog: Catalog, failed: [FailedShoe], order: ProofOnly<Order>) -> List<Failure> {
+pub fn of(catalog: Catalog, failed: [FailedShoe], order: Order) -> List<Failure> {
   proved require order.fails_as(catalog, failed)
   claim is_true_account(catalog, order, result)
 
   var listed = List<Failure>()
-  by_topic = hits.by_topic(catalog, failed, order)
+  by_topic = hits.by_topic(catalog, failed, proof_only(order))
+  ordered = series.ordered_sizes(catalog, order)
   for topic, found in by_topic {
     invariant are_true_and_apart(catalog, order, listed)
     invariant every complaint: Complaint {
-      is_reported(catalog, listed, complaint)
+      is_reported(catalog, order, listed, complaint)
         == (is_due(catalog, order, complaint) and not _rest.has(topic_of(catalog, complaint)))
     }
 
-    more = of_topic(catalog, topic, found, order)
+    more = of_topic(catalog, topic, found, ordered[topic.series()], proof_only(order))
     proof accounting.join(catalog, order, listed, more)
     listed.append(more)
   }
@@ -67,11 +70,17 @@ pub fn of(catalog: Catalog, failed: [FailedShoe], order: ProofOnly<Order>) -> Li
   listed
 }
 
-fn of_topic(catalog: Catalog, topic: Topic, found: Hits, order: ProofOnly<Order>) -> List<Failure> {
+fn of_topic(
+  catalog: Catalog,
+  topic: Topic,
+  found: Hits,
+  ordered: Set<Rank>,
+  order: ProofOnly<Order>,
+) -> List<Failure> {
   proved require are_hits_of(catalog, order, topic, found)
   claim are_true_and_apart(catalog, order, result)
   claim every complaint: Complaint {
-    is_reported(catalog, result, complaint)
+    is_reported(catalog, order, result, complaint)
       == (is_due(catalog, order, complaint) and topic_of(catalog, complaint) == topic)
   }
 
@@ -90,10 +99,10 @@ fn of_topic(catalog: Catalog, topic: Topic, found: Hits, order: ProofOnly<Order>
     pairs[size] = hit.pairs
   }
 
-  runs = ranges.of(pairs)
+  runs = ranges.of(pairs, size => ordered.has(size))
   listed = runs.map(range => failure(topic, labels, found, range))
   proof hits_are_pairs(catalog, order, topic, found, pairs)
-  proof runs_are_topic(catalog, order, topic, pairs, runs, listed)
+  proof runs_are_topic(catalog, order, topic, pairs, ordered, runs, listed)
   listed
 }
 
@@ -117,7 +126,7 @@ fn failure(topic: Topic, labels: [Text], found: Hits, range: Range) -> Failure {
 fn details_of(labels: [Text], found: Hits, range: Range) -> List<Detail> {
   var details = List<Detail>()
   for size in range.first..=range.last {
-    hit = found[size]
+    hit = found.get(size) else continue  // That size wasn't ordered.
     if details.last()?.text != hit.problem.detail {
       details.push(Detail {
         first_size: labels[size],

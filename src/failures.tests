@@ -6,7 +6,7 @@ fn failures_of(lines: [Str], additions: [(Str, Str)] = []) -> List<Failure> {
   catalog = example.catalog_with(additions)
   text = "style,factory,scale,size,width,pairs\n{lines.join("\n")}"
   order = order_file.read(Sheet { name: "order.csv", text })
-  of(catalog, order.check(catalog).failed, proof_only(order))
+  of(catalog, order.check(catalog).failed, order)
 }
 
 fn summary(lines: [Str]) -> List<Text> {
@@ -19,9 +19,27 @@ test "neighboring sizes join in the order of their scale, and not of the order o
     == ["D US 9-10 unknown_style 321"]
 }
 
-test "a size that wasn't ordered ends a range" {
+test "a range runs on over a size that wasn't ordered" {
   expect summary(["Clog,Porto,US,10,D,1", "Clog,Porto,US,9,D,20", "Clog,Porto,US,9.5,D,0"])
-    == ["D US 9-9 unknown_style 20", "D US 10-10 unknown_style 1"]
+    == ["D US 9-10 unknown_style 21"]
+}
+
+test "a range runs on over sizes that weren't ordered, even if they could be built" {
+  found = failures_of(
+    ["Trail,Hue,US,8,D,1", "Trail,Hue,US,10,D,2"],
+    [("factories.csv", "Hue,MOLD-8;MOLD-9;MOLD-10;DIE-S;DIE-L;LAST-8.5-D;LAST-9-D;LAST-9.5-D")],
+  )
+  expect found.map(f => (f.first_size, f.last_size, f.pairs)) == [("8", "10", 3)]
+  expect found[0].details.map(d => d.text) == ["Hue lacks LAST-8-D", "Hue lacks LAST-10-D"]
+}
+
+test "an ordered size with only another fault ends a range" {
+  found = failures_of(
+    ["Trail,Hue,EU,43,D,1", "Trail,Hue,EU,43.5,D,2", "Trail,Hue,EU,44,D,4"],
+    [("factories.csv", "Hue,")],
+  )
+  expect found.filter(f => f.subject == "outsole").map(f => (f.first_size, f.last_size, f.pairs))
+    == [("43", "43", 1), ("44", "44", 4)]
 }
 
 test "widths and scales never share a range" {

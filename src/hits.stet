@@ -5,6 +5,7 @@ import ./catalog { Catalog, Shoe }
 import ./faults
 import ./orders { FailedShoe, Order, Pairs }
 import ./problems { Complaint, Kind, Problem, complaint_of, is_justified }
+import ./series { Series }
 import ./sizes { Rank }
 
 // What the sizes of one range have in common.
@@ -16,6 +17,10 @@ pub data Topic {
   stray_size: Text?,  // A size that's in no scale has no neighbors, so it's a topic of its own.
   kind: Kind,
   subject: Text?,
+}
+
+pub fn Topic.series(self) -> Series {
+  Series { style: @style, factory: @factory, width: @width, scale: @scale }
 }
 
 // A topic in one size.

@@ -173,9 +173,11 @@ const plan_catalog: List<(Text, List<Text>)> = [
 const leon = "Leon,MOLD-8;LAST-8;LAST-9"
 const all_tools = "MOLD-8;MOLD-10;LAST-8;LAST-9;LAST-10;LAST-11;LAST-12"
 
-fn with_factories(factories: [Text], scene: fn()) {
+fn with_factories(factories: [Text], scene: fn()) { with_catalog(plan_catalog, factories, scene) }
+
+fn with_catalog(files: [(Text, List<Text>)], factories: [Text], scene: fn()) {
   with_example(() => {
-    for (name, lines) in plan_catalog { write_file("catalog/{name}", lines.join("\n")) }
+    for (name, lines) in files { write_file("catalog/{name}", lines.join("\n")) }
     write_file("catalog/factories.csv", "factory,tools\n{factories.join("\n")}")
     scene()
   })
@@ -366,5 +368,132 @@ test "the revised order has names as they are, and check reads them back" with s
 
     write_file("order.csv", revised.stdout)
     expect run_command("check catalog order.csv").stdout.ends_with("Affected: 3 of 1,203 pairs\n")
+  })
+}
+
+const us_sizes: List<Text> = ["8", "8.5", "9", "9.5", "10", "10.5", "11", "11.5", "12"]
+const all_lasts: Text = us_sizes.map(size => "LAST-{size}").join(";")
+
+// Trail has a last for each half size, and Porto has every tool.
+fn with_half_sizes(tools_at_leon: Str, scene: fn()) {
+  files: List<(Text, List<Text>)> = [
+    ("sizes.csv", ["scale,sizes", "US,{us_sizes.join(";")}", "EU,42;43;44;45"]),
+    (
+      "conversions.csv",
+      [
+        "from_scale,from_size,to_scale,to_size", "EU,42,US,9", "EU,43,US,10", "EU,44,US,11",
+        "EU,45,US,12",
+      ],
+    ),
+    (
+      "parts_lists.csv",
+      ["style,position,first_size,last_size,widths,part"]
+        + us_sizes.map(size => "Trail,last,{size},{size},*,LAST-{size}")
+        + ["Trail,outsole,8,9.5,*,SOLE-8", "Trail,outsole,10,12,*,SOLE-10"],
+    ),
+    (
+      "parts.csv",
+      ["part,mold,other_tools"]
+        + us_sizes.map(size => "LAST-{size},,LAST-{size}")
+        + ["SOLE-8,MOLD-8,", "SOLE-10,MOLD-10,"],
+    ),
+  ]
+
+  // These files take the place of those with the same names.
+  with_catalog(
+    plan_catalog + files,
+    ["Leon,{tools_at_leon}", "Porto,MOLD-8;MOLD-10;{all_lasts}"],
+    scene,
+  )
+}
+
+fn write_whole_sizes() {
+  write_order([
+    "Trail,Leon,US,8,D,60", "Trail,Leon,US,9,D,120", "Trail,Leon,US,10,D,240",
+    "Trail,Leon,US,11,D,120", "Trail,Leon,US,12,D,60",
+  ])
+}
+
+test "one missing mold is one failure in an order of whole sizes" with scenarios {
+  with_half_sizes("MOLD-8;{all_lasts}", () => {
+    write_whole_sizes()
+    expect run_command("check catalog order.csv") == CommandResult {
+      exit_code: 1,
+      stdout: """
+        Trail at Leon, width D
+          US 10 to 12, 420 pairs: missing tooling (outsole)
+              Leon lacks MOLD-10, for SOLE-10
+
+        Affected: 420 of 600 pairs
+
+        """,
+    }
+  })
+}
+
+test "an ordered size that passes ends a range, and a line of 0 pairs doesn't" with scenarios {
+  with_half_sizes("MOLD-8;MOLD-10;LAST-9.5;LAST-10;LAST-10.5", () => {
+    write_order([
+      "Trail,Leon,US,12,D,12", "Trail,Leon,US,8,D,60", "Trail,Leon,US,8.5,D,0",
+      "Trail,Leon,US,9,D,120", "Trail,Leon,US,10,D,240", "Trail,Leon,US,11,D,36",
+    ])
+    expect run_command("check catalog order.csv") == CommandResult {
+      exit_code: 1,
+      stdout: """
+        Trail at Leon, width D
+          US 8 to 9, 180 pairs: missing tooling (last)
+              US 8: Leon lacks LAST-8
+              US 9: Leon lacks LAST-9
+          US 11 to 12, 48 pairs: missing tooling (last)
+              US 11: Leon lacks LAST-11
+              US 12: Leon lacks LAST-12
+
+        Affected: 228 of 468 pairs
+
+        """,
+    }
+  })
+}
+
+test "ranges and details run on over sizes of another width or factory" with scenarios {
+  with_half_sizes(all_lasts, () => {
+    write_order([
+      "Trail,Leon,US,8,D,10", "Trail,Leon,US,9,D,20", "Trail,Leon,US,10,D,30",
+      "Trail,Leon,US,11.5,D,40", "Trail,Leon,US,11,2E,5", "Trail,Porto,US,10.5,D,7",
+      "Trail,Leon,US,13,D,1",
+    ])
+    expect run_command("check catalog order.csv") == CommandResult {
+      exit_code: 1,
+      stdout: """
+        Trail at Leon, width 2E
+          US 11, 5 pairs: missing tooling (outsole)
+              Leon lacks MOLD-10, for SOLE-10
+
+        Trail at Leon, width D
+          US 8 to 11.5, 100 pairs: missing tooling (outsole)
+              US 8 to 9: Leon lacks MOLD-8, for SOLE-8
+              US 10 to 11.5: Leon lacks MOLD-10, for SOLE-10
+          US 13, 1 pair: unknown size
+              US 13 isn't in sizes.csv
+
+        Affected: 106 of 113 pairs
+
+        """,
+    }
+  })
+}
+
+test "a size that wasn't ordered adds nothing to the built sizes in the JSON" with scenarios {
+  with_half_sizes("MOLD-8;{all_lasts}", () => {
+    write_order(["Trail,Leon,EU,42,D,100", "Trail,Leon,EU,43,D,150", "Trail,Leon,EU,45,D,50"])
+    expect run_command("check catalog order.csv --json") == CommandResult {
+      exit_code: 1,
+      stdout: `{"ordered_pairs":300,"affected_pairs":200,"failures":[{"style":"Trail",`
+        + `"factory":"Leon","width":"D","scale":"EU","first_size":"43","last_size":"45",`
+        + `"pairs":200,"kind":"missing_tooling","subject":"outsole","details":[{"first_size":"43",`
+        + `"last_size":"45","built_sizes":["US 10","US 12"],`
+        + `"text":"Leon lacks MOLD-10, for SOLE-10","notes":[]}]}]}`
+        + "\n",
+    }
   })
 }

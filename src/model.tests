@@ -433,22 +433,32 @@ fn World.shoes(self) -> List<Variant> {
   Set.of(@order.filter(line => line.1 > 0).map(line => line.0)).keys()
 }
 
-// The problem of this kind and subject in another size, if that was ordered and has one.
-fn World.in_size(self, variant: Variant, size: Int, like: Finding) -> (Variant, Finding)? {
-  other = Variant { ..variant, size }
-  if @pairs_of(other) == 0 { return none }
+// The next size up (for a step of 1) or down (for -1) that has any pairs.
+fn World.next_ordered(self, variant: Variant, step: Int) -> Variant? {
+  var other = Variant { ..variant, size: variant.size + step }
+  while 0 <= other.size < labels[variant.scale].size {
+    if @pairs_of(other) > 0 { return other }
+    other.size += step
+  }
+
+  none
+}
+
+// The problem of this kind and subject in the next ordered size, if that has one.
+fn World.in_next_size(self, variant: Variant, step: Int, like: Finding) -> (Variant, Finding)? {
+  other = try @next_ordered(variant, step)
   (other, try @problems(other).first_where(p => p.kind == like.kind and p.subject == like.subject))
 }
 
-// The sizes of each range, found by walking up from each size that starts one.
+// The ordered sizes of each range, found by walking up from each size that starts one.
 fn World.runs(self) -> List<List<(Variant, Finding)>> {
   var runs = List<List<(Variant, Finding)>>()
   for first in @shoes()
       .sorted_by(v => ((v.style, v.factory, v.width), scale_names[v.scale], v.size)) {
     for problem in @problems(first).sorted_by(p => (Int(p.kind), p.subject[..])) {
-      if @in_size(first, first.size - 1, problem) is not none { continue }
-      var run = List<(Variant, Finding)>()
-      while @in_size(first, first.size + run.size, problem) is some(next) { run.push(next) }
+      if @in_next_size(first, -1, problem) is not none { continue }
+      var run: List<(Variant, Finding)> = [(first, problem)]
+      while @in_next_size(run[run.size - 1].0, 1, problem) is some(next) { run.push(next) }
       runs.push(run)
     }
   }

@@ -68,7 +68,8 @@ fn blocks_of(rows: [Row], scale: Scale, widths: [Text]) -> List<Block> {
       takes_in(blocks, fitting) == (widths[..at].has(fitting.width) and is_marked(grid, fitting))
     }
 
-    sizes = ranges.of(grid.get(width) else continue)
+    // Every size matters here, ordered or not.
+    sizes = ranges.of(grid.get(width) else continue, _ => true)
     if blocks.find_where(block => block.sizes == sizes) is some(alike) {
       blocks[alike].widths.push(width)
     } else {

@@ -19,12 +19,12 @@ pub fn of(catalog: Catalog, order: Order) -> Report {
 
   // Whatever the faults are called, nobody misses a bad shoe, or holds back a good one.
   claim every shoe: Shoe {
-    is_named(catalog, result.failures, shoe)
+    is_named(catalog, order, result.failures, shoe)
       == (order.shoes.has(shoe) and not is_buildable(catalog, shoe))
   }
 
   verdict = order.check(catalog)
-  listed = failures.of(catalog, verdict.failed, proof_only(order))
+  listed = failures.of(catalog, verdict.failed, order)
   proof accounting.names_the_failed(catalog, order, verdict.failed, listed)
   Report {
     ordered_pairs: verdict.ordered_pairs,

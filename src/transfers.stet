@@ -18,7 +18,7 @@ pub fn of(catalog: Catalog, planned: [PlannedShoe]) -> List<Transfer> {
     labels = catalog.scales[route.scale].labels
     var pairs = List.filled(labels.size, 0)
     for size, place in places { pairs[size] = planned[place].pairs }
-    for range in ranges.of(pairs) {
+    for range in ranges.of(pairs, _ => true) {
       (first_size, last_size) = (labels[range.first], labels[range.last])
       listed.push(
         (places[range.first], Transfer { route, first_size, last_size, pairs: range.pairs })

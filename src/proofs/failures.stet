@@ -89,15 +89,17 @@ proof fn run_is_true_range(
   order: Order,
   topic: Topic,
   pairs: [Int],
+  ordered: Set<Rank>,
   range: Range,
   made: Failure,
 ) {
   require is_possible(catalog, topic), are_pairs_of(catalog, order, topic, pairs)
-  require ranges.is_run(pairs, range), ranges.is_whole(pairs, range)
+  require ranges.is_run(pairs, size => ordered.has(size), range)
+  require ranges.is_whole(pairs, size => ordered.has(size), range)
   require is_made_from(topic, labels_of(catalog, topic), range, made)
   claim is_true_range(catalog, order, made)
   claim every complaint: Complaint {
-    makes(catalog, made, complaint) == is_within(catalog, topic, range, complaint)
+    makes(catalog, order, made, complaint) == is_within(catalog, topic, range, complaint)
   }
 
   keys_are_labels(catalog, topic)
@@ -114,27 +116,28 @@ proof fn runs_are_topic(
   order: Order,
   topic: Topic,
   pairs: [Int],
+  ordered: Set<Rank>,
   runs: [Range],
   listed: [Failure],
 ) {
   require is_possible(catalog, topic), are_pairs_of(catalog, order, topic, pairs)
-  require ranges.are_runs_of(pairs, runs), listed.size == runs.size
+  require ranges.are_runs_of(pairs, size => ordered.has(size), runs), listed.size == runs.size
   require every i, made in listed {
     is_made_from(topic, labels_of(catalog, topic), runs[i], made)
   }
 
   claim are_true_and_apart(catalog, order, listed)
   claim every complaint: Complaint {
-    is_reported(catalog, listed, complaint)
+    is_reported(catalog, order, listed, complaint)
       == (is_due(catalog, order, complaint) and topic_of(catalog, complaint) == topic)
   }
 
   keys_are_labels(catalog, topic)
   prove every i, made in listed {
     is_true_range(catalog, order, made) and every complaint: Complaint {
-      makes(catalog, made, complaint) == is_within(catalog, topic, runs[i], complaint)
+      makes(catalog, order, made, complaint) == is_within(catalog, topic, runs[i], complaint)
     }
   } by {
-    run_is_true_range(catalog, order, topic, pairs, runs[i], made)
+    run_is_true_range(catalog, order, topic, pairs, ordered, runs[i], made)
   }
 }

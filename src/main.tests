@@ -497,3 +497,36 @@ test "a size that wasn't ordered adds nothing to the built sizes in the JSON" wi
     }
   })
 }
+
+test "plan moves an order of whole sizes in one line" with scenarios {
+  with_half_sizes("MOLD-8;{all_lasts}", () => {
+    write_whole_sizes()
+    expect run_command("plan catalog order.csv") == CommandResult {
+      stdout: """
+        Move Trail, width D, US 10 to 12, 420 pairs: Leon to Porto
+        Of 600 pairs: 180 ready, 420 moved, 0 waiting, 0 blocked
+
+        """,
+    }
+  })
+}
+
+test "a size that waits ends a range of moves" with scenarios {
+  with_half_sizes(all_lasts, () => {
+    write_order([
+      "Trail,Leon,US,12,D,10", "Trail,Leon,US,11,D,20", "Trail,Leon,US,10,D,500",
+      "Trail,Leon,US,9,D,30", "Trail,Leon,US,8,D,40",
+    ])
+    write_room(["Porto,100"])
+    expect run_command("plan catalog order.csv --room room.csv") == CommandResult {
+      exit_code: 1,
+      stdout: """
+        Move Trail, width D, US 11 to 12, 30 pairs: Leon to Porto
+        Move Trail, width D, US 8 to 9, 70 pairs: Leon to Porto
+        Get MOLD-10 for Leon: needed by 500 pairs, frees 500
+        Of 600 pairs: 0 ready, 100 moved, 500 waiting, 0 blocked
+
+        """,
+    }
+  })
+}

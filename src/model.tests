@@ -642,10 +642,10 @@ pub fn World.move_lines(self) -> List<Text> {
   var lines = List<Text>()
   for first in @shoes() {
     to = moved.get(first) else continue
-    if moved.get(Variant { ..first, size: first.size - 1 }) == to { continue }
+    if @next_ordered(first, -1) is some(below) and moved.get(below) == to { continue }
     var last = copy first, pairs = @pairs_of(first)
-    while moved.get(Variant { ..last, size: last.size + 1 }) == to {
-      last.size += 1
+    while @next_ordered(last, 1) is some(above) and moved.get(above) == to {
+      last = above
       pairs += @pairs_of(last)
     }
 

@@ -48,7 +48,7 @@ pub fn of(catalog: Catalog, order: Order, room: Room?) -> Plan {
   }
 
   Plan {
-    transfers: transfers.of(catalog, shoes),
+    transfers: transfers.of(catalog, order, shoes),
     purchases: purchases.of(catalog, shoes),
     ordered_pairs: order.total,
     totals: totals_of(shoes),

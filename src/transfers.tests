@@ -5,7 +5,8 @@ import ./worlds
 test "the ranges of moves are those of a plain model" (seed: u64) {
   world = World.to_plan(seed)
   (catalog, order, room) = worlds.inputs_of(world)
-  expect of(catalog, moves.of(catalog, order, room)).map(each => each.line()) == world.move_lines()
+  planned = moves.of(catalog, order, room)
+  expect of(catalog, order, planned).map(each => each.line()) == world.move_lines()
 }
 
 fn moved(size: Str, from: Str, to: Str) -> PlannedShoe {
@@ -14,11 +15,14 @@ fn moved(size: Str, from: Str, to: Str) -> PlannedShoe {
 }
 
 fn lines_of(planned: [PlannedShoe]) -> List<Text> {
-  of(example.catalog_with([]), planned).map(each => each.line())
+  var order = Order()
+  for each in planned { order.add(each.shoe, each.pairs) }
+  of(example.catalog_with([]), order, planned).map(each => each.line())
 }
 
 test "a range is listed where its smallest size is, even if a larger one came first" {
-  expect lines_of([moved("8.5", "A", "B"), moved("10", "A", "B"), moved("8", "A", "B")]) == [
+  ready = PlannedShoe { ..moved("9", "A", "B"), fate: :ready }
+  expect lines_of([moved("8.5", "A", "B"), moved("10", "A", "B"), moved("8", "A", "B"), ready]) == [
     "Move Trail, width D, US 10, 600 pairs: A to B",
     "Move Trail, width D, US 8 to 8.5, 1,200 pairs: A to B",
   ]
@@ -29,5 +33,22 @@ test "a range ends where either factory changes" {
     "Move Trail, width D, US 8, 600 pairs: A to B",
     "Move Trail, width D, US 8.5, 600 pairs: A to C",
     "Move Trail, width D, US 9, 600 pairs: B to C",
+  ]
+}
+
+test "a range runs on over sizes that weren't ordered from its factory" {
+  expect lines_of([moved("8", "A", "B"), moved("9", "C", "B"), moved("10", "A", "B")]) == [
+    "Move Trail, width D, US 8 to 10, 1,200 pairs: A to B",
+    "Move Trail, width D, US 9, 600 pairs: C to B",
+  ]
+}
+
+test "an ordered size that doesn't make the same move ends a range" {
+  fates: List<moves.Fate> = [:ready, :blocked, :waiting(["LAST-9-D"]), :moved("C")]
+  between = PlannedShoe { ..moved("9", "A", "B"), fate: fates[each(0..fates.size)] }
+  lines = lines_of([moved("8", "A", "B"), between, moved("10", "A", "B")])
+  expect lines.filter(line => line.ends_with("A to B")) == [
+    "Move Trail, width D, US 8, 600 pairs: A to B",
+    "Move Trail, width D, US 10, 600 pairs: A to B",
   ]
 }

@@ -78,3 +78,21 @@ run plan catalog order.csv --room room.csv --revised
 mv output revised.csv
 run check catalog revised.csv
 expect "revised order" "$(last_line)" "Affected: $((styles * 300 - moved)) of $((styles * 500)) pairs"
+
+# Half sizes that nobody ordered break no range, so they change neither the plan nor the report.
+for command in plan check; do
+  run $command catalog order.csv
+  mv output $command.whole
+done
+
+awk 'BEGIN {
+  printf "scale,sizes\nUS,0"
+  for (size = 1; size < 25; size++) printf ";%d.5;%d", size - 1, size
+}' > catalog/sizes.csv
+
+for command in plan check; do
+  run $command catalog order.csv
+  cmp output $command.whole
+done
+
+expect failures "$(grep -c '^  US 10 to 23, 140 pairs: missing tooling (last)$' output)" $((styles * 2))

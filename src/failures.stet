@@ -10,7 +10,7 @@ import ./hits { Hits, Topic, is_in_place, key_of, topic_of }
 import ./orders { FailedShoe, Order, Pairs }
 import ./problems { Complaint, Kind }
 import ./ranges { Range }
-import ./series
+import ./series { are_ordered_sizes }
 import ./sizes { Rank }
 
 // One problem, in every ordered size from the first to the last. Sizes are in the scale of the
@@ -78,6 +78,7 @@ fn of_topic(
   order: ProofOnly<Order>,
 ) -> List<Failure> {
   proved require are_hits_of(catalog, order, topic, found)
+  proved require are_ordered_sizes(catalog, order, topic.series(), ordered)
   claim are_true_and_apart(catalog, order, result)
   claim every complaint: Complaint {
     is_reported(catalog, order, result, complaint)

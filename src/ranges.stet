@@ -10,6 +10,14 @@ pub fn of(pairs: [Int], matters: fn(Int) -> Bool) -> List<Range> {
 
   var ranges = List<Range>(), size = 0
   while size < pairs.size {
+    invariant every range in ranges {
+      range.last < size and is_run(pairs, matters, range) and is_whole(pairs, matters, range)
+    }
+
+    invariant every done in 0..size {
+      pairs[done] <= 0 or any range in ranges { range.first <= done <= range.last }
+    }
+
     if pairs[size] > 0 {
       range = starting_at(pairs, matters, size)
       ranges.push(range)
@@ -48,17 +56,25 @@ pub spec fn is_whole(pairs: [Int], matters: fn(Int) -> Bool, range: Range) -> Bo
   every size, count in pairs {
     count <= 0
       or range.first <= size <= range.last
-      or any between in size + 1..range.first { matters(between) }
-      or any between in range.last + 1..size { matters(between) }
+      or any between in size + 1..range.first { pairs[between] <= 0 and matters(between) }
+      or any between in range.last + 1..size { pairs[between] <= 0 and matters(between) }
   }
 }
 
 fn starting_at(pairs: [Int], matters: fn(Int) -> Bool, first: Rank) -> Range {
   require first < pairs.size and pairs[first] > 0
   claim result.first == first and is_run(pairs, matters, result)
+  claim every size in result.last + 1..pairs.size {
+    pairs[size] <= 0
+      or any between in result.last + 1..size { pairs[between] <= 0 and matters(between) }
+  }
 
   var last = first
   for size in first + 1..pairs.size {
+    invariant first <= last < size and pairs[last] > 0
+    invariant every done in first..=last { pairs[done] > 0 or not matters(done) }
+    invariant every done in last + 1..size { pairs[done] <= 0 and not matters(done) }
+
     if pairs[size] > 0 { last = size } else if matters(size) { break }
   }
 

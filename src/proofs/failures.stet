@@ -30,13 +30,21 @@ spec fn are_pairs_of(catalog: Catalog, order: Order, topic: Topic, pairs: [Int])
   labels = labels_of(catalog, topic)
   pairs.size == labels.size and every key, label in labels {
     complaint = complaint_at(topic, label)
-    (pairs[key] > 0) == is_due(catalog, order, complaint)
+    pairs[key] >= 0
+      and (pairs[key] > 0) == is_due(catalog, order, complaint)
       and (pairs[key] <= 0 or pairs[key] == (order.shoes.get(complaint.shoe) else 0))
   }
 }
 
-spec fn is_within(catalog: Catalog, topic: Topic, range: Range, complaint: Complaint) -> Bool {
-  topic_of(catalog, complaint) == topic
+spec fn is_within(
+  catalog: Catalog,
+  order: Order,
+  topic: Topic,
+  range: Range,
+  complaint: Complaint,
+) -> Bool {
+  order.shoes.has(complaint.shoe)
+    and topic_of(catalog, complaint) == topic
     and range.first <= key_of(catalog, complaint.shoe) <= range.last
 }
 
@@ -84,6 +92,35 @@ proof fn sizes_are_labels(catalog: Catalog, topic: Topic, range: Range, made: Fa
   claim sizes_of(catalog, made) == labels_of(catalog, topic)[range.first..range.last + 1]
 }
 
+proof fn whole_run_cannot_grow(
+  catalog: Catalog,
+  order: Order,
+  topic: Topic,
+  pairs: [Int],
+  ordered: Set<Rank>,
+  range: Range,
+  made: Failure,
+) {
+  require is_possible(catalog, topic), are_pairs_of(catalog, order, topic, pairs)
+  require are_ordered_sizes(catalog, order, topic.series(), ordered)
+  require ranges.is_whole(pairs, size => ordered.has(size), range)
+  require is_made_from(topic, labels_of(catalog, topic), range, made)
+  claim not could_grow(catalog, order, made)
+
+  if topic.stray_size is none and catalog.scales.get(topic.scale) is some(scale) {
+    sizes.labels_have_their_ranks(scale)
+    prove scale.labels.find(made.first_size) == range.first
+    prove scale.labels.find(made.last_size) == range.last
+    prove every key, label in scale.labels {
+      ordered.has(key) == order.shoes.has(complaint_in(made, label).shoe)
+    }
+
+    prove every key, label in scale.labels {
+      (pairs[key] > 0) == is_due(catalog, order, complaint_in(made, label))
+    }
+  }
+}
+
 proof fn run_is_true_range(
   catalog: Catalog,
   order: Order,
@@ -94,19 +131,24 @@ proof fn run_is_true_range(
   made: Failure,
 ) {
   require is_possible(catalog, topic), are_pairs_of(catalog, order, topic, pairs)
+  require are_ordered_sizes(catalog, order, topic.series(), ordered)
   require ranges.is_run(pairs, size => ordered.has(size), range)
   require ranges.is_whole(pairs, size => ordered.has(size), range)
   require is_made_from(topic, labels_of(catalog, topic), range, made)
   claim is_true_range(catalog, order, made)
   claim every complaint: Complaint {
-    makes(catalog, order, made, complaint) == is_within(catalog, topic, range, complaint)
+    makes(catalog, order, made, complaint) == is_within(catalog, order, topic, range, complaint)
   }
 
   keys_are_labels(catalog, topic)
   sizes_are_labels(catalog, topic, range, made)
   if catalog.scales.get(topic.scale) is some(scale) { sizes.labels_have_their_ranks(scale) }
   prove every size: Text { complaint_in(made, size) == complaint_at(topic, size) }
-  prove not could_grow(catalog, order, made)
+  whole_run_cannot_grow(catalog, order, topic, pairs, ordered, range, made)
+  prove every key in range.first..=range.last {
+    pairs[key] == (order.shoes.get(complaint_at(topic, labels_of(catalog, topic)[key]).shoe) else 0)
+  }
+
   prove sizes_of(catalog, made).map(size => order.shoes.get(complaint_in(made, size).shoe) else 0)
     == pairs[range.first..range.last + 1]
 }
@@ -121,6 +163,7 @@ proof fn runs_are_topic(
   listed: [Failure],
 ) {
   require is_possible(catalog, topic), are_pairs_of(catalog, order, topic, pairs)
+  require are_ordered_sizes(catalog, order, topic.series(), ordered)
   require ranges.are_runs_of(pairs, size => ordered.has(size), runs), listed.size == runs.size
   require every i, made in listed {
     is_made_from(topic, labels_of(catalog, topic), runs[i], made)
@@ -135,7 +178,7 @@ proof fn runs_are_topic(
   keys_are_labels(catalog, topic)
   prove every i, made in listed {
     is_true_range(catalog, order, made) and every complaint: Complaint {
-      makes(catalog, order, made, complaint) == is_within(catalog, topic, runs[i], complaint)
+      makes(catalog, order, made, complaint) == is_within(catalog, order, topic, runs[i], complaint)
     }
   } by {
     run_is_true_range(catalog, order, topic, pairs, ordered, runs[i], made)

@@ -20,7 +20,7 @@ pub spec fn are_fates_of(
 }
 
 // Each ordered shoe is there once, with all its pairs, in the order's sequence.
-spec fn are_shoes_of(order: Order, planned: [PlannedShoe]) -> Bool {
+pub spec fn are_shoes_of(order: Order, planned: [PlannedShoe]) -> Bool {
   planned.size == order.shoes.size and every at, entry in order.shoes.entry_list() {
     planned[at].shoe == entry.key and planned[at].pairs == entry.value
   }

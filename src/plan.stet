@@ -8,6 +8,7 @@ import ./moves { PlannedShoe }
 import ./orders { Order, Pairs }
 import ./purchases { Purchase }
 import ./room_file { Room }
+import ./routing { are_lines_of }
 import ./transfers { Transfer }
 
 pub data Totals { ready: Pairs = 0, moved: Pairs = 0, waiting: Pairs = 0, blocked: Pairs = 0 }
@@ -23,6 +24,7 @@ pub data Plan {
 pub fn of(catalog: Catalog, order: Order, room: Room?) -> Plan {
   spec totals = result.totals
   claim are_fates_of(catalog, order, room, result.shoes)
+  claim are_lines_of(catalog, order, result.shoes, result.transfers)
   claim are_totals_of(result.shoes, totals) and result.ordered_pairs == order.total
 
   // No pair is lost, or counted twice.

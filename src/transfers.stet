@@ -1,10 +1,14 @@
 // Joins the moves of neighboring ordered sizes into ranges.
+part proofs/transfers
+
 import ./catalog { Catalog, Shoe }
+import ./fates { are_shoes_of }
 import ./moves { PlannedShoe }
 import ./orders { Order, Pairs }
-import ./ranges
-import ./series { Series }
-import ./sizes { Rank, span_name }
+import ./ranges { Range }
+import ./routing { are_lines_of, is_true_line, shoe_in, takes_in }
+import ./series { Series, are_ordered_sizes }
+import ./sizes { Rank, Scale, span_name }
 
 // What the sizes of one range have in common.
 pub data Route { style: Text, width: Text, scale: Text, from: Text, to: Text }
@@ -16,31 +20,102 @@ fn Route.series(self) -> Series {
 // Sizes are in the scale of the order.
 pub data Transfer { route: Route, first_size: Text, last_size: Text, pairs: Pairs }
 
+// Where each moved size comes in the planned shoes.
+type Places = Map<Rank, Int>
+
 // The result is sorted by where each range's smallest size comes in `planned`.
 pub fn of(catalog: Catalog, order: Order, planned: [PlannedShoe]) -> List<Transfer> {
-  ordered_sizes = series.ordered_sizes(catalog, order)
+  proved require are_shoes_of(order, planned)
+  claim are_lines_of(catalog, order, planned, result)
+
+  prove is_plan_of(order, planned)
+  ordered = series.ordered_sizes(catalog, order)
   var listed = List<(Int, Transfer)>()
-  for route, places in places_by_route(catalog, planned) {
-    labels = catalog.scales[route.scale].labels
-    var pairs = List.filled(labels.size, 0)
-    for size, place in places { pairs[size] = planned[place].pairs }
-    ordered = ordered_sizes[route.series()]
-    for range in ranges.of(pairs, size => ordered.has(size)) {
-      (first_size, last_size) = (labels[range.first], labels[range.last])
-      listed.push(
-        (places[range.first], Transfer { route, first_size, last_size, pairs: range.pairs })
-      )
+  by_route = places_by_route(catalog, planned)
+  for route, places in by_route {
+    invariant every entry in listed { is_true_line(catalog, order, planned, entry.1) }
+    invariant every each in planned {
+      listed.count(entry => takes_in(catalog, entry.1, each.shoe))
+        == if each.fate is :moved(to) and not _rest.has(route_of(each.shoe, to)) { 1 } else { 0 }
     }
+
+    listed.append(
+      of_route(catalog, planned, route, places, ordered[route.series()], proof_only(order))
+    )
   }
 
   listed.sort_by(each => each.0)
   listed.map(each => each.1)
 }
 
-// Where each moved size comes in `planned`.
-fn places_by_route(catalog: Catalog, planned: [PlannedShoe]) -> Map<Route, Map<Rank, Int>> {
-  var places = Map<Route, Map<Rank, Int>>()
+// Each range comes with the place of its smallest size.
+fn of_route(
+  catalog: Catalog,
+  planned: [PlannedShoe],
+  route: Route,
+  places: Places,
+  ordered: Set<Rank>,
+  order: ProofOnly<Order>,
+) -> List<(Int, Transfer)> {
+  proved require is_plan_of(order, planned), are_places_of(catalog, planned, route, places)
+  proved require are_ordered_sizes(catalog, order, route.series(), ordered)
+  claim every entry in result { is_true_line(catalog, order, planned, entry.1) }
+  claim every each in planned {
+    result.count(entry => takes_in(catalog, entry.1, each.shoe))
+      == if goes_by(each, route) { 1 } else { 0 }
+  }
+
+  scale = catalog.scales[route.scale]
+  var pairs = List.filled(scale.labels.size, 0)
+  for size, place in places {
+    invariant every rank in 0..pairs.size {
+      pairs[rank]
+        == if places.has(rank) and not _rest.has(rank) { planned[places[rank]].pairs } else { 0 }
+    }
+
+    pairs[size] = planned[place].pairs
+  }
+
+  proof places_are_pairs(catalog, order, planned, route, places, pairs)
+  var listed = List<(Int, Transfer)>()
+  runs = ranges.of(pairs, size => ordered.has(size))
+  for at, range in runs {
+    invariant every entry in listed { is_true_line(catalog, order, planned, entry.1) }
+    invariant every each in planned {
+      listed.count(entry => takes_in(catalog, entry.1, each.shoe))
+        == if goes_by(each, route)
+            and any done in runs[..at] { is_within(scale, route, done, each.shoe) } {
+              1
+            } else {
+              0
+            }
+    }
+
+    (first_size, last_size) = (scale.labels[range.first], scale.labels[range.last])
+    transfer = Transfer { route, first_size, last_size, pairs: range.pairs }
+    proof run_is_true_line(catalog, order, planned, pairs, ordered, range, transfer)
+    listed.push((places[range.first], transfer))
+  }
+
+  listed
+}
+
+fn places_by_route(catalog: Catalog, planned: [PlannedShoe]) -> Map<Route, Places> {
+  claim every route, found in result { are_places_of(catalog, planned, route, found) }
+  claim every each in planned {
+    if each.fate is :moved(to) { result.has(route_of(each.shoe, to)) }
+  }
+
+  var places = Map<Route, Places>()
   for place, each in planned {
+    invariant every route, found in places { are_in_place(catalog, planned, route, found) }
+    invariant every done in planned[..place] {
+      if done.fate is :moved(host) {
+        places.get(route_of(done.shoe, host)) is some(found)
+          and has_place(catalog, found, done.shoe)
+      }
+    }
+
     :moved(to) = each.fate else continue
     Shoe { style, factory, scale, size, width } = each.shoe
     rank = catalog.rank_of(scale, size)

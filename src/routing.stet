@@ -1,0 +1,52 @@
+// What it means for a list of "Move" lines to be a true account of the moves. None of this runs.
+// The code in transfers.stet is proved against it.
+import ./catalog { Catalog, Shoe }
+import ./moves { PlannedShoe }
+import ./orders { Order }
+import ./transfers { Transfer }
+
+// Each moved shoe is in exactly one line, and no other ordered shoe is in any.
+pub spec fn are_lines_of(
+  catalog: Catalog,
+  order: Order,
+  planned: [PlannedShoe],
+  listed: [Transfer],
+) -> Bool {
+  every line in listed { is_true_line(catalog, order, planned, line) } and every each in planned {
+    listed.count(line => takes_in(catalog, line, each.shoe))
+      == if each.fate is :moved(_) { 1 } else { 0 }
+  }
+}
+
+// The first and last sizes were ordered, each size that was ordered makes the move, and the pairs
+// are those that were ordered in them.
+pub spec fn is_true_line(
+  catalog: Catalog,
+  order: Order,
+  planned: [PlannedShoe],
+  line: Transfer,
+) -> Bool {
+  scale = catalog.scales.get(line.route.scale) else return false
+  first = scale.labels.find(line.first_size) else return false
+  last = scale.labels.find(line.last_size) else return false
+  first <= last
+    and order.shoes.has(shoe_in(line, line.first_size))
+    and order.shoes.has(shoe_in(line, line.last_size))
+    and every each in planned {
+      if takes_in(catalog, line, each.shoe) { each.fate == :moved(line.route.to) }
+    }
+    and line.pairs
+      == scale.labels[first..last + 1].sum(size => order.shoes.get(shoe_in(line, size)) else 0)
+}
+
+pub spec fn takes_in(catalog: Catalog, line: Transfer, shoe: Shoe) -> Bool {
+  first = catalog.rank_of(shoe.scale, line.first_size) else return false
+  last = catalog.rank_of(shoe.scale, line.last_size) else return false
+  rank = catalog.rank_of(shoe.scale, shoe.size) else return false
+  shoe == shoe_in(line, shoe.size) and first <= rank <= last
+}
+
+pub spec fn shoe_in(line: Transfer, size: Text) -> Shoe {
+  route = line.route
+  Shoe { style: route.style, factory: route.from, scale: route.scale, size, width: route.width }
+}

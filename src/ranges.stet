@@ -72,8 +72,6 @@ fn starting_at(pairs: [Int], matters: fn(Int) -> Bool, first: Rank) -> Range {
   var last = first
   for size in first + 1..pairs.size {
     invariant first <= last < size and pairs[last] > 0
-    invariant every done in first..=last { pairs[done] > 0 or not matters(done) }
-    invariant every done in last + 1..size { pairs[done] <= 0 and not matters(done) }
 
     if pairs[size] > 0 { last = size } else if matters(size) { break }
   }

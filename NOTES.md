@@ -9,10 +9,11 @@ None.
    picked from entries that disagree.
 3. A shoe never passes with parts that don't fit, or whose fit can't be measured.
 4. A shoe never passes at a factory that lacks a tool for one of its parts.
-5. A shoe that can be built is never reported.
+5. A shoe that can be built is never reported. (A range doesn't report the sizes that it runs over
+   and that weren't ordered.)
 6. A pair with several faults counts once in the total of affected pairs, and no pair is lost.
 7. A reported range begins and ends at ordered sizes, and every ordered size in it has the fault.
-   Its pairs are those that were ordered in it. It says nothing of sizes that weren't ordered.
+   Its pairs are those that were ordered in it.
 8. Each fault of an ordered shoe is in exactly one range, and names what's really at fault.
 9. `check` exits with 0 only if every ordered pair can be built.
 10. A pair moves only if it couldn't be built where it was, and can be where it goes. No factory

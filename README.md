@@ -27,6 +27,10 @@ every pair can be built, and 1 if not. `expand` only looks parts up: it tests no
 exits with 0 whatever it finds. Both exit with 2 for input that they can't use, and 3 if their
 output was lost.
 
+A range begins and ends at ordered sizes, and runs on over any that weren't ordered for its style,
+factory, width and scale. So if only whole sizes were ordered, `US 10 to 12` means 10, 11 and 12,
+and says nothing of 10.5 or 11.5. The same goes for its details, and for `plan`'s moves.
+
 ## Planning
     shoeparts plan CATALOG ORDER [--room FILE] [--revised]
 
@@ -92,11 +96,12 @@ tested.
   for that mold are just those that it serves there.
 
 **Proved of `check`**
-- The ranges take in every ordered shoe that can't be built, and no other shoe.
+- The ranges take in every ordered shoe that can't be built, and no other ordered shoe.
 - Each fault of each ordered shoe is in exactly one range, which has its kind and its position or
   fit (src/accounting.stet).
-- Every size in a range was ordered and has that fault, and the range's pairs are those ordered in
-  its sizes. A range is as long as it can be.
+- A range begins and ends at ordered sizes, every ordered size in it has that fault, and its pairs
+  are those ordered in it. It's as long as it can be: the nearest ordered size on either side
+  doesn't have that fault.
 - The total of affected pairs is the sum of the pairs of the shoes that can't be built, each counted
   once. It's never more than the pairs ordered.
 - An exit code of 0 means that every pair can be built, and 1 that some can't. Either means that
@@ -118,6 +123,9 @@ If `expand` exits with 0, all of its CSV was printed.
   more than its room.
 - A short shoe waits only if no factory has its tools and room left at its turn. If several do, it
   goes to the one that NOTES.md says (src/fates.stet).
+- Each moved shoe is in exactly one "Move" line, which names its two factories, and no other ordered
+  shoe is in any. A line begins and ends at ordered sizes, and its pairs are those ordered in it
+  (src/routing.stet).
 - Once the moves are made, the shoes that can't be built hold just the waiting and blocked pairs.
 - There's one line for each factory and tool that waiting shoes lack, with the pairs that need it.
   Getting the tools down to any line frees exactly as many waiting pairs as those lines say, and the
@@ -136,13 +144,12 @@ least one size and width, and a fit names positions of its style.
 - The order of the ranges, and all of the text report: that it shows every range and the totals, as
   the JSON is proved to, and how it's laid out.
 - `expand`'s CSV, its `built_size` and `pairs`, and that it goes through every shoe.
-- Joining `plan`'s moves into ranges, the order of its lines, and its text. So each shoe is proved
-  to get the right factory, but only tested to be in the right "Move" line.
+- That each range of `plan`'s moves is as long as it can be, the order of its lines, and its text.
 - The revised order's CSV, and that `check` reads it back and finds just the waiting and blocked
   pairs.
 
 On random files with every kind of fault, the tests compare the whole text report, every cell of
 `expand` and both forms of the plan with a plain model's. They also read the catalog and the order
 in other layouts and with stray spaces, and feed the checker and the planner damaged files. The
-built program is made to check an order of 120,000 lines, and to plan one of 150,000 in 3,000
-styles.
+built program is made to check an order of 120,000 lines, and to check and plan one of 150,000 in
+3,000 styles, with and without half sizes that nobody ordered.

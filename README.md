@@ -76,9 +76,9 @@ width in that position of the style. Only the fits in fits.csv are tested, so **
 passes without any being tested,** and with no warning. NOTES.md has the finer rules.
 
 ## What's proved, and what's tested
-The proofs start from the catalog, the order and any room once they've been read from their files,
-and hold for any of those. They're about runs that finish: that the program never crashes is only
-tested.
+The proofs hold for any catalog, order and room, and cover the answers that are worked out from
+them. Reading the files is only tested, and so is writing the answers as text or CSV. Only the JSON
+is proved to say what was found.
 
 **Proved of each shoe**
 - It has no faults exactly when all of this holds (src/buildable.stet spells it out):
@@ -86,7 +86,7 @@ tested.
     to just one size there.
   - Each required position has exactly one part, each optional one has at most one, and those parts
     exist.
-  - Each fit between those parts can be measured, and is within its limits.
+  - Each fit that fits.csv gives between those parts can be measured, and is within its limits.
   - Its factory is known, and has each part's mold and other tools.
 - Each fault that's found is true of it, down to the position, fit, parts, gap or tools, and none is
   left out or found twice (src/blame.stet). As NOTES.md says, some faults keep others from being
@@ -97,54 +97,57 @@ tested.
 
 **Proved of `check`**
 - The ranges take in every ordered shoe that can't be built, and no other ordered shoe.
-- Each fault of each ordered shoe is in exactly one range, which has its kind and its position or
-  fit (src/accounting.stet).
-- A range begins and ends at ordered sizes, every ordered size in it has that fault, and its pairs
+- A range is for one kind of fault in one position or fit, such as "missing tooling (outsole)". Each
+  fault of each ordered shoe is in exactly one range (src/accounting.stet).
+- A range begins and ends at ordered sizes, every ordered size in it has its fault, and its pairs
   are those ordered in it. It's as long as it can be: the nearest ordered size on either side
   doesn't have that fault.
 - The total of affected pairs is the sum of the pairs of the shoes that can't be built, each counted
   once. It's never more than the pairs ordered.
-- An exit code of 0 means that every pair can be built, and 1 that some can't. Either means that
-  the report on those files was printed whole, in the form that was asked for. (`--help` checks
-  nothing, and exits with 0.)
-- The JSON stands for the same report, with nothing lost or changed.
+- The JSON has all the ranges and the totals, with nothing lost or changed.
 
-**Proved of `expand`**, before its lines are written as CSV
-- A shoe has one line for each position of its style, with the parts that are listed for it and the
-  right status. That's `ok` exactly when the position has one part, which exists.
-- A shoe gets a single `unresolved` line exactly when its style, size or width can't be resolved.
+**Proved of `expand`**
+- A shoe whose style, size or width can't be resolved gets a single `unresolved` line.
+- Any other has one line for each position of its style, with the parts that are listed for it and
+  the right status. That's `ok` exactly when the position has one part, which exists.
 
-If `expand` exits with 0, all of its CSV was printed.
-
-**Proved of `plan`**, before it's written as text or CSV
+**Proved of `plan`**
 - Each ordered shoe is exactly one of ready, moved, waiting and blocked, and the four totals are the
   pairs of those shoes. They add up to the order's.
 - A shoe moves only if it's short where it was, and can be built where it goes. No factory takes in
   more than its room.
 - A short shoe waits only if no factory has its tools and room left at its turn. If several do, it
-  goes to the one that NOTES.md says (src/fates.stet).
+  goes to the one with the tools for the most short pairs of its style (src/fates.stet). This
+  doesn't make it the best plan: where room is tight, other moves might leave fewer pairs waiting.
 - Each moved shoe is in exactly one "Move" line, which names its two factories, and no other ordered
   shoe is in any. A line begins and ends at ordered sizes, and its pairs are those ordered in it
   (src/routing.stet).
-- Once the moves are made, the shoes that can't be built hold just the waiting and blocked pairs.
+- Once the moves are made, only the waiting and blocked pairs can't be built.
 - There's one line for each factory and tool that waiting shoes lack, with the pairs that need it.
   Getting the tools down to any line frees exactly as many waiting pairs as those lines say, and the
-  whole list frees them all (src/freeing.stet).
-- An exit code of 0 means that every pair can be built once the moves are made, and 1 that some
-  can't. Either means that the plan was printed whole, in the form that was asked for.
+  whole list frees them all (src/freeing.stet). A freed pair can be built where it was ordered.
+  Moves that a new tool would allow aren't counted.
 
-**Checked at run time,** as the catalog is built: a scale's sizes differ, a parts list row covers at
-least one size and width, and a fit names positions of its style.
+**Proved of the exit codes**, apart from `--help`, which checks nothing and exits with 0
+- For `check`, 0 means that every pair can be built, and 1 that some can't. For `plan`, they mean
+  the same once its moves are made.
+- No command exits with 0 or 1 if its output was cut short.
+
+**Checked on every run,** as the catalog is read: no scale has a size twice, a parts list row covers
+at least one size and width, and a fit names positions of its style.
 
 **Only tested**
 - Reading the command line and the files, accepting good input and refusing bad, and the exit codes
-  2 and 3.
+  2 and 3. That includes keeping the order's lines in sequence, which sets the shoes' turns in
+  `plan`.
+- That the program never crashes.
 - The details under a range: their words, their sizes, and what those convert to. So the right part
   or tool, or what a shared mold serves, is proved to be found, but only tested to be printed.
-- The order of the ranges, and all of the text report: that it shows every range and the totals, as
-  the JSON is proved to, and how it's laid out.
+- The sequence of the ranges, and all of the text report, even that it shows every range and the
+  totals.
 - `expand`'s CSV, its `built_size` and `pairs`, and that it goes through every shoe.
-- That each range of `plan`'s moves is as long as it can be, the order of its lines, and its text.
+- That each range of `plan`'s moves is as long as it can be, the sequence of its "Move" and "Get"
+  lines, and all of its text.
 - The revised order's CSV, and that `check` reads it back and finds just the waiting and blocked
   pairs.
 

@@ -530,3 +530,85 @@ test "a size that waits ends a range of moves" with scenarios {
     }
   })
 }
+
+const sole_rows: List<Text> = [
+  "style,position,first_size,last_size,widths,part", "Trail,outsole,8,8.5,*,SOLE-8",
+  "Trail,outsole,9,9.5,*,SOLE-9", "Trail,outsole,10,11,*,SOLE-10",
+]
+
+// Trail has only an outsole, from one of three molds, and Porto has them all.
+fn with_three_molds(tools_at_leon: Str, scene: fn()) {
+  files: List<(Text, List<Text>)> = [
+    ("sizes.csv", ["scale,sizes", "US,8;8.5;9;9.5;10;10.5;11", "EU,41;42;43;44;45"]),
+    ("conversions.csv", ["from_scale,from_size,to_scale,to_size", "EU,42,US,9"]),
+    ("styles.csv", ["style,scale,widths,required,optional", "Trail,US,D,outsole,"]),
+    ("parts_lists.csv", sole_rows),
+    (
+      "parts.csv",
+      ["part,mold,other_tools", "SOLE-8,MOLD-8,", "SOLE-9,MOLD-9,", "SOLE-10,MOLD-10,"],
+    ),
+  ]
+
+  with_catalog(plan_catalog + files, ["Leon,{tools_at_leon}", "Porto,MOLD-8;MOLD-9;MOLD-10"], scene)
+}
+
+test "a range doesn't run over a size that could be built" with scenarios {
+  with_three_molds("MOLD-9", () => {
+    write_order(["Trail,Leon,US,8,D,60", "Trail,Leon,US,10,D,120", "Trail,Leon,EU,42,D,500"])
+    expect run_command("check catalog order.csv") == CommandResult {
+      exit_code: 1,
+      stdout: """
+        Trail at Leon, width D
+          US 8, 60 pairs: missing tooling (outsole)
+              Leon lacks MOLD-8, for SOLE-8
+          US 10, 120 pairs: missing tooling (outsole)
+              Leon lacks MOLD-10, for SOLE-10
+
+        Affected: 180 of 680 pairs
+
+        """,
+    }
+  })
+}
+
+test "a detail doesn't run over a size that would have other words" with scenarios {
+  with_three_molds("MOLD-10", () => {
+    write_file("catalog/parts_lists.csv", sole_rows.join("\n").replace("SOLE-10", "SOLE-8"))
+    write_order(["Trail,Leon,US,8,D,10", "Trail,Leon,US,10,D,20", "Trail,Leon,US,11,D,30"])
+    expect run_command("check catalog order.csv") == CommandResult {
+      exit_code: 1,
+      stdout: """
+        Trail at Leon, width D
+          US 8 to 11, 60 pairs: missing tooling (outsole)
+              US 8: Leon lacks MOLD-8, for SOLE-8
+              US 10 to 11: Leon lacks MOLD-8, for SOLE-8
+
+        Affected: 60 of 60 pairs
+
+        """,
+    }
+  })
+}
+
+test "a range doesn't run over a size that would have only another fault" with scenarios {
+  with_three_molds("MOLD-9", () => {
+    write_file(
+      "catalog/conversions.csv",
+      "from_scale,from_size,to_scale,to_size\nEU,41,US,8\nEU,43,US,10\nEU,44,US,10.5\nEU,45,US,11",
+    )
+    write_order(["Trail,Leon,EU,41,D,10", "Trail,Leon,EU,43,D,20", "Trail,Leon,EU,45,D,30"])
+    expect run_command("check catalog order.csv --json") == CommandResult {
+      exit_code: 1,
+      stdout: `{"ordered_pairs":60,"affected_pairs":60,"failures":[{"style":"Trail",`
+        + `"factory":"Leon","width":"D","scale":"EU","first_size":"41","last_size":"41",`
+        + `"pairs":10,"kind":"missing_tooling","subject":"outsole","details":[{"first_size":"41",`
+        + `"last_size":"41","built_sizes":["US 8"],"text":"Leon lacks MOLD-8, for SOLE-8",`
+        + `"notes":[]}]},{"style":"Trail","factory":"Leon","width":"D","scale":"EU",`
+        + `"first_size":"43","last_size":"45","pairs":50,"kind":"missing_tooling",`
+        + `"subject":"outsole","details":[{"first_size":"43","last_size":"45",`
+        + `"built_sizes":["US 10","US 11"],"text":"Leon lacks MOLD-10, for SOLE-10",`
+        + `"notes":[]}]}]}`
+        + "\n",
+    }
+  })
+}

@@ -27,9 +27,9 @@ pub spec fn is_reported(
   any failure in listed { makes(catalog, order, failure, complaint) }
 }
 
-// Whether the shoe was ordered and some range takes it in, for any reason.
-pub spec fn is_named(catalog: Catalog, order: Order, listed: [Failure], shoe: Shoe) -> Bool {
-  order.shoes.has(shoe) and any failure in listed {
+// Whether some range takes the shoe in, for any reason, and whether or not it was ordered.
+pub spec fn is_named(catalog: Catalog, listed: [Failure], shoe: Shoe) -> Bool {
+  any failure in listed {
     sizes_of(catalog, failure).has(shoe.size) and complaint_in(failure, shoe.size).shoe == shoe
   }
 }
@@ -39,21 +39,19 @@ pub spec fn is_due(catalog: Catalog, order: Order, complaint: Complaint) -> Bool
   order.shoes.has(complaint.shoe) and is_justified(catalog, complaint)
 }
 
-// The first and last sizes were ordered, each size that was ordered has the problem, and the pairs
+// The first and last sizes were ordered, every size has the problem, ordered or not, and the pairs
 // are those that were ordered in them.
 pub spec fn is_true_range(catalog: Catalog, order: Order, failure: Failure) -> Bool {
   sizes = sizes_of(catalog, failure)
   sizes.size > 0
     and is_ordered(order, failure, failure.first_size)
     and is_ordered(order, failure, failure.last_size)
-    and every size in sizes {
-      if is_ordered(order, failure, size) { is_justified(catalog, complaint_in(failure, size)) }
-    }
+    and every size in sizes { is_justified(catalog, complaint_in(failure, size)) }
     and failure.pairs == sizes.sum(size => order.shoes.get(complaint_in(failure, size).shoe) else 0)
     and not could_grow(catalog, order, failure)
 }
 
-// The nearest ordered size below the range, or the nearest above it, belongs in it too.
+// Another ordered size has the problem, and so does every size between it and the range.
 pub spec fn could_grow(catalog: Catalog, order: Order, failure: Failure) -> Bool {
   scale = catalog.scales.get(failure.scale) else return false
   first = scale.labels.find(failure.first_size) else return false
@@ -62,7 +60,9 @@ pub spec fn could_grow(catalog: Catalog, order: Order, failure: Failure) -> Bool
     not (first <= rank <= last)
       and is_due(catalog, order, complaint_in(failure, size))
       and every between, other in scale.labels {
-        if rank < between < first or last < between < rank { not is_ordered(order, failure, other) }
+        if rank < between < first or last < between < rank {
+          is_justified(catalog, complaint_in(failure, other))
+        }
       }
   }
 }
@@ -77,7 +77,7 @@ spec fn overlap(catalog: Catalog, order: Order, a: Failure, b: Failure) -> Bool 
   }
 }
 
-// A range says nothing of the sizes in it that weren't ordered.
+// Whether the complaint is of an ordered shoe, and the range accounts for it.
 pub spec fn makes(catalog: Catalog, order: Order, failure: Failure, complaint: Complaint) -> Bool {
   order.shoes.has(complaint.shoe)
     and sizes_of(catalog, failure).has(complaint.shoe.size)
@@ -119,9 +119,9 @@ pub proof fn names_the_failed(
   listed: [Failure],
 ) {
   require order.fails_as(catalog, failed), is_true_account(catalog, order, listed)
-  claim every shoe: Shoe {
-    is_named(catalog, order, listed, shoe)
-      == (order.shoes.has(shoe) and not is_buildable(catalog, shoe))
+  claim every shoe: Shoe { not (is_buildable(catalog, shoe) and is_named(catalog, listed, shoe)) }
+  claim every shoe, _ in order.shoes {
+    is_buildable(catalog, shoe) or is_named(catalog, listed, shoe)
   }
 
   prove every complaint: Complaint {
@@ -130,7 +130,7 @@ pub proof fn names_the_failed(
     problems.buildable_has_no_complaint(catalog, complaint)
   }
 
-  prove every each in failed { is_named(catalog, order, listed, each.shoe) } by {
+  prove every each in failed { is_named(catalog, listed, each.shoe) } by {
     prove is_reported(
       catalog,
       order,

@@ -444,10 +444,23 @@ fn World.next_ordered(self, variant: Variant, step: Int) -> Variant? {
   none
 }
 
-// The problem of this kind and subject in the next ordered size, if that has one.
+// Two sizes of a shoe and all those between them, whether or not they were ordered.
+fn sizes_between(a: Variant, b: Variant) -> List<Variant> {
+  List.filled_by(
+    (a.size - b.size).abs() + 1,
+    step => Variant { ..a, size: min(a.size, b.size) + step },
+  )
+}
+
+// The problem of this kind and subject in the next ordered size, if each size up to that has one.
 fn World.in_next_size(self, variant: Variant, step: Int, like: Finding) -> (Variant, Finding)? {
   other = try @next_ordered(variant, step)
-  (other, try @problems(other).first_where(p => p.kind == like.kind and p.subject == like.subject))
+  if sizes_between(variant, other).any(v => @problem_like(v, like) is none) { return none }
+  (other, try @problem_like(other, like))
+}
+
+fn World.problem_like(self, variant: Variant, like: Finding) -> Finding? {
+  @problems(variant).first_where(p => p.kind == like.kind and p.subject == like.subject)
 }
 
 // The ordered sizes of each range, found by walking up from each size that starts one.
@@ -492,7 +505,14 @@ pub fn World.report(self) -> Text {
     pairs = run.sum(each => @pairs_of(each.0)).with_noun("pair")
     subject = if problem.subject.is_empty() { "" } else { " ({problem.subject})" }
     text.add("  {span(first, run[run.size - 1].0)}, {pairs}: {problem.kind.title}{subject}\n")
-    for alike in run.chunks_by(each => each.1) { text.add(@detail(alike, alike.size == run.size)) }
+    var start = 0
+    for at, (variant, finding) in run {
+      goes_on = run.get(at + 1) is some((next, _))
+        and sizes_between(variant, next).all(v => @problems(v).has(finding))
+      if goes_on { continue }
+      text.add(@detail(run[start..at + 1], at + 1 - start == run.size))
+      start = at + 1
+    }
   }
 
   if not text.is_empty() { text.add("\n") }

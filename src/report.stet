@@ -17,10 +17,14 @@ pub fn of(catalog: Catalog, order: Order) -> Report {
   claim (result.affected_pairs == 0) == order.can_be_built(catalog)
   claim is_true_account(catalog, order, result.failures)
 
-  // Whatever the faults are called, nobody misses a bad shoe, or holds back a good one.
+  // Whatever the faults are called, no good shoe is blamed, even one that wasn't ordered.
   claim every shoe: Shoe {
-    is_named(catalog, order, result.failures, shoe)
-      == (order.shoes.has(shoe) and not is_buildable(catalog, shoe))
+    not (is_buildable(catalog, shoe) and is_named(catalog, result.failures, shoe))
+  }
+
+  // Nor does anybody miss a bad one.
+  claim every shoe, _ in order.shoes {
+    is_buildable(catalog, shoe) or is_named(catalog, result.failures, shoe)
   }
 
   verdict = order.check(catalog)

@@ -9,11 +9,9 @@ None.
    picked from entries that disagree.
 3. A shoe never passes with parts that don't fit, or whose fit can't be measured.
 4. A shoe never passes at a factory that lacks a tool for one of its parts.
-5. A shoe that can be built is never reported. (A range doesn't report the sizes that it runs over
-   and that weren't ordered.)
+5. A shoe that can be built is never reported: every size in a range, ordered or not, has its fault.
 6. A pair with several faults counts once in the total of affected pairs, and no pair is lost.
-7. A reported range begins and ends at ordered sizes, and every ordered size in it has the fault.
-   Its pairs are those that were ordered in it.
+7. A reported range begins and ends at ordered sizes. Its pairs are those that were ordered in it.
 8. Each fault of an ordered shoe is in exactly one range, and names what's really at fault.
 9. `check` exits with 0 only if every ordered pair can be built.
 10. A pair moves only if it couldn't be built where it was, and can be where it goes. No factory
@@ -53,12 +51,11 @@ None.
 - A shoe whose style, size or width can't be resolved has only that fault.
 - Fits and tools aren't tested for a position that doesn't have exactly one actual part, so mending
   that position may bring other faults to light.
-- A range is in the scale of the order, and is for one style, factory and width. It runs on over
-  sizes of which the order has no pairs for that style, factory, width and scale, whether or not
-  they could be built. An ordered size without the failure ends it, even one that has other faults.
-  A size that isn't in its scale stands alone.
-- The details under a range join in the same way, where their words are the same. A size that wasn't
-  ordered gets no detail, and adds nothing to "built as".
+- A range is in the scale of the order, and is for one style, factory and width. Any size without
+  the failure ends it, ordered or not, even one that has other faults. The same failure is the same
+  kind of fault in the same position or fit. A size that isn't in its scale stands alone.
+- A detail under a range ends at any size, ordered or not, that would have other words. What a size
+  is built as isn't part of those words.
 - What a shared mold serves is given for each width, ordered or not, as in `US 8 in B; US 9 in D,
   2E`. Widths that have the same sizes are named together. These ranges end at any size that the
   mold doesn't serve.

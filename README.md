@@ -27,9 +27,10 @@ every pair can be built, and 1 if not. `expand` only looks parts up: it tests no
 exits with 0 whatever it finds. Both exit with 2 for input that they can't use, and 3 if their
 output was lost.
 
-A range begins and ends at ordered sizes, and runs on over any that weren't ordered for its style,
-factory, width and scale. So if only whole sizes were ordered, `US 10 to 12` means 10, 11 and 12,
-and says nothing of 10.5 or 11.5. The same goes for its details, and for `plan`'s moves.
+A range begins and ends at ordered sizes. It runs over a size that wasn't ordered for its style,
+factory, width and scale only if that size would have the same failure. So `US 10 to 12` is true of
+10.5 and 11.5, even if only whole sizes were ordered. A detail runs over such a size only if it
+would have the same words. That size adds no pairs, detail or "built as".
 
 ## Planning
     shoeparts plan CATALOG ORDER [--room FILE] [--revised]
@@ -96,12 +97,12 @@ is proved to say what was found.
   for that mold are just those that it serves there.
 
 **Proved of `check`**
-- The ranges take in every ordered shoe that can't be built, and no other ordered shoe.
+- The ranges take in every ordered shoe that can't be built, and no shoe that can, ordered or not.
 - A range is for one kind of fault in one position or fit, such as "missing tooling (outsole)". Each
   fault of each ordered shoe is in exactly one range (src/accounting.stet).
-- A range begins and ends at ordered sizes, every ordered size in it has its fault, and its pairs
-  are those ordered in it. It's as long as it can be: the nearest ordered size on either side
-  doesn't have that fault.
+- A range begins and ends at ordered sizes, every size in it has its fault, ordered or not, and its
+  pairs are those ordered in it. It's as long as it can be: it couldn't reach another ordered size
+  without taking in one that doesn't have that fault.
 - The total of affected pairs is the sum of the pairs of the shoes that can't be built, each counted
   once. It's never more than the pairs ordered.
 - The JSON has all the ranges and the totals, with nothing lost or changed.

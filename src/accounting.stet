@@ -119,7 +119,10 @@ pub proof fn names_the_failed(
   listed: [Failure],
 ) {
   require order.fails_as(catalog, failed), is_true_account(catalog, order, listed)
-  claim every shoe: Shoe { not (is_buildable(catalog, shoe) and is_named(catalog, listed, shoe)) }
+  claim every shoe: Shoe {
+    not (is_buildable(catalog, shoe) and is_named(catalog, listed, shoe))
+  }
+
   claim every shoe, _ in order.shoes {
     is_buildable(catalog, shoe) or is_named(catalog, listed, shoe)
   }

@@ -8,13 +8,11 @@ import ./accounting {
 import ./catalog { Catalog, Shoe }
 import ./hits { Hits, Topic, is_in_place, key_of, topic_of }
 import ./orders { FailedShoe, Order, Pairs }
-import ./problems { Complaint, Kind }
+import ./problems { Complaint, Kind, is_justified }
 import ./ranges { Range }
-import ./series { are_ordered_sizes }
 import ./sizes { Rank }
 
-// One problem, in every ordered size from the first to the last. Sizes are in the scale of the
-// order.
+// One problem, in every size from the first to the last. Sizes are in the scale of the order.
 pub data Failure {
   style: Text,
   factory: Text,
@@ -38,13 +36,12 @@ pub data Detail {
 }
 
 // The result is sorted, so it doesn't depend on the order of the lines that were ordered.
-pub fn of(catalog: Catalog, failed: [FailedShoe], order: Order) -> List<Failure> {
+pub fn of(catalog: Catalog, failed: [FailedShoe], order: ProofOnly<Order>) -> List<Failure> {
   proved require order.fails_as(catalog, failed)
   claim is_true_account(catalog, order, result)
 
   var listed = List<Failure>()
-  by_topic = hits.by_topic(catalog, failed, proof_only(order))
-  ordered = series.ordered_sizes(catalog, order)
+  by_topic = hits.by_topic(catalog, failed, order)
   for topic, found in by_topic {
     invariant are_true_and_apart(catalog, order, listed)
     invariant every complaint: Complaint {
@@ -52,7 +49,7 @@ pub fn of(catalog: Catalog, failed: [FailedShoe], order: Order) -> List<Failure>
         == (is_due(catalog, order, complaint) and not _rest.has(topic_of(catalog, complaint)))
     }
 
-    more = of_topic(catalog, topic, found, ordered[topic.series()], proof_only(order))
+    more = of_topic(catalog, topic, found, order)
     proof accounting.join(catalog, order, listed, more)
     listed.append(more)
   }
@@ -70,15 +67,8 @@ pub fn of(catalog: Catalog, failed: [FailedShoe], order: Order) -> List<Failure>
   listed
 }
 
-fn of_topic(
-  catalog: Catalog,
-  topic: Topic,
-  found: Hits,
-  ordered: Set<Rank>,
-  order: ProofOnly<Order>,
-) -> List<Failure> {
+fn of_topic(catalog: Catalog, topic: Topic, found: Hits, order: ProofOnly<Order>) -> List<Failure> {
   proved require are_hits_of(catalog, order, topic, found)
-  proved require are_ordered_sizes(catalog, order, topic.series(), ordered)
   claim are_true_and_apart(catalog, order, result)
   claim every complaint: Complaint {
     is_reported(catalog, order, result, complaint)
@@ -100,14 +90,43 @@ fn of_topic(
     pairs[size] = hit.pairs
   }
 
-  runs = ranges.of(pairs, size => ordered.has(size))
-  listed = runs.map(range => failure(topic, labels, found, range))
+  bridges = bridges_of(catalog, topic, labels, pairs)
+  runs = ranges.of(pairs, size => not bridges.has(size))
+  listed = runs.map(range => failure(catalog, topic, labels, found, range))
   proof hits_are_pairs(catalog, order, topic, found, pairs)
-  proof runs_are_topic(catalog, order, topic, pairs, ordered, runs, listed)
+  proof bridged_runs_are_justified(catalog, topic, pairs, bridges, runs)
+  proof runs_are_topic(catalog, order, topic, pairs, runs, listed)
   listed
 }
 
-fn failure(topic: Topic, labels: [Text], found: Hits, range: Range) -> Failure {
+// Finds the sizes with no hit that a range may run over, since they'd have the problem too. To save
+// time, it only tries those that lead on from one hit toward another.
+fn bridges_of(catalog: Catalog, topic: Topic, labels: [Text], pairs: [Int]) -> Set<Rank> {
+  proved require labels == labels_of(catalog, topic), pairs.size == labels.size
+  claim are_bridges_of(catalog, topic, pairs, result)
+
+  var bridges = Set<Rank>(), is_open = false
+  last = pairs.find_last_where(count => count > 0) else return bridges
+  for size in 0..last {
+    invariant every bridge in bridges { is_justified_at(catalog, topic, bridge) }
+    invariant is_open or is_cut_off(catalog, topic, pairs, size - 1)
+    invariant every done in 0..size {
+      pairs[done] > 0 or bridges.has(done) or is_cut_off(catalog, topic, pairs, done)
+    }
+
+    if pairs[size] > 0 {
+      is_open = true
+    } else if is_open and topic.complaint(labels[size]).holds(catalog) {
+      bridges.add(size)
+    } else {
+      is_open = false
+    }
+  }
+
+  bridges
+}
+
+fn failure(catalog: Catalog, topic: Topic, labels: [Text], found: Hits, range: Range) -> Failure {
   claim is_made_from(topic, labels, range, result)
 
   Failure {
@@ -120,20 +139,30 @@ fn failure(topic: Topic, labels: [Text], found: Hits, range: Range) -> Failure {
     pairs: range.pairs,
     kind: topic.kind,
     subject: topic.subject,
-    details: details_of(labels, found, range),
+    details: details_of(catalog, topic, labels, found, range),
   }
 }
 
-fn details_of(labels: [Text], found: Hits, range: Range) -> List<Detail> {
-  var details = List<Detail>()
+fn details_of(
+  catalog: Catalog,
+  topic: Topic,
+  labels: [Text],
+  found: Hits,
+  range: Range,
+) -> List<Detail> {
+  var details = List<Detail>(), previous = range.first
   for size in range.first..=range.last {
     hit = found.get(size) else continue  // That size wasn't ordered.
-    if details.last()?.text != hit.problem.detail {
+    words = hit.problem.detail
+    goes_on = details.last()?.text == words
+      and labels[previous + 1..size].all(label => topic.complaint(label).detail(catalog) == words)
+    previous = size
+    if not goes_on {
       details.push(Detail {
         first_size: labels[size],
         last_size: labels[size],
         built_sizes: [],
-        text: hit.problem.detail,
+        text: words,
         notes: hit.problem.notes,
       })
     }

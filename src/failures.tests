@@ -6,7 +6,7 @@ fn failures_of(lines: [Str], additions: [(Str, Str)] = []) -> List<Failure> {
   catalog = example.catalog_with(additions)
   text = "style,factory,scale,size,width,pairs\n{lines.join("\n")}"
   order = order_file.read(Sheet { name: "order.csv", text })
-  of(catalog, order.check(catalog).failed, order)
+  of(catalog, order.check(catalog).failed, proof_only(order))
 }
 
 fn summary(lines: [Str]) -> List<Text> {
@@ -24,13 +24,14 @@ test "a range runs on over a size that wasn't ordered" {
     == ["D US 9-10 unknown_style 21"]
 }
 
-test "a range runs on over sizes that weren't ordered, even if they could be built" {
+test "a size that wasn't ordered ends a range if it could be built" {
   found = failures_of(
     ["Trail,Hue,US,8,D,1", "Trail,Hue,US,10,D,2"],
     [("factories.csv", "Hue,MOLD-8;MOLD-9;MOLD-10;DIE-S;DIE-L;LAST-8.5-D;LAST-9-D;LAST-9.5-D")],
   )
-  expect found.map(f => (f.first_size, f.last_size, f.pairs)) == [("8", "10", 3)]
-  expect found[0].details.map(d => d.text) == ["Hue lacks LAST-8-D", "Hue lacks LAST-10-D"]
+  expect found.map(f => (f.first_size, f.last_size, f.pairs)) == [("8", "8", 1), ("10", "10", 2)]
+  expect found.flat_map(f => f.details.map(d => d.text))
+    == ["Hue lacks LAST-8-D", "Hue lacks LAST-10-D"]
 }
 
 test "an ordered size with only another fault ends a range" {

@@ -1,5 +1,5 @@
 // Finds every reason why one shoe can't be built.
-import ./blame { concern_of, covers }
+import ./blame { Concern, concern_of, covers }
 import ./buildable
 import ./catalog { Catalog, Shoe, Style }
 import ./fits { Fit }
@@ -193,5 +193,56 @@ pub fn of_shoe(catalog: Catalog, shoe: Shoe) -> List<Fault> {
   match place(catalog, style, shoe) {
     :placed(fitting) => assembly_faults(catalog, style, shoe.factory, fitting)
     :unplaced(fault) => [fault]
+  }
+}
+
+// Finds the shoe's fault of one concern, without the cost of looking for its others.
+pub fn about(catalog: Catalog, shoe: Shoe, concern: Concern) -> Fault? {
+  claim if result is some(fault) {
+    blame.has_fault(catalog, shoe, fault) and concern_of(fault) == concern
+  }
+
+  claim every fault: Fault {
+    if blame.has_fault(catalog, shoe, fault) and concern_of(fault) == concern { result is not none }
+  }
+
+  style = catalog.styles.get(shoe.style)
+    else return if concern is :placement { :unknown_style } else { none }
+  match place(catalog, style, shoe) {
+    :placed(fitting) => assembly_fault(catalog, style, shoe.factory, fitting, concern)
+    :unplaced(fault) => if concern is :placement { fault } else { none }
+  }
+}
+
+fn assembly_fault(
+  catalog: Catalog,
+  style: Style,
+  factory: Str,
+  fitting: Fitting,
+  concern: Concern,
+) -> Fault? {
+  claim if result is some(fault) {
+    blame.is_assembly_fault(catalog, style, factory, fitting, fault)
+      and concern_of(fault) == concern
+  }
+
+  claim every fault: Fault {
+    if blame.is_assembly_fault(catalog, style, factory, fitting, fault)
+        and concern_of(fault) == concern {
+      result is not none
+    }
+  } by {
+    blame.breaks_its_rule(catalog, style, factory, fitting, fault)
+  }
+
+  match concern {
+    :placement => none
+    :factory => if catalog.factories.has(factory) { none } else { :unknown_factory }
+    :part(name) => position_fault(catalog, name, try style.positions.get(name), fitting)
+    :fit(name) => fit_fault(catalog, style, name, try style.fits.get(name), fitting)
+    :tools(name) => {
+      tooling = try catalog.factories.get(factory)
+      tooling_fault(catalog, tooling, name, try style.positions.get(name), fitting)
+    }
   }
 }

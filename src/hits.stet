@@ -5,7 +5,6 @@ import ./catalog { Catalog, Shoe }
 import ./faults
 import ./orders { FailedShoe, Order, Pairs }
 import ./problems { Complaint, Kind, Problem, complaint_of, is_justified }
-import ./series { Series }
 import ./sizes { Rank }
 
 // What the sizes of one range have in common.
@@ -19,8 +18,9 @@ pub data Topic {
   subject: Text?,
 }
 
-pub fn Topic.series(self) -> Series {
-  Series { style: @style, factory: @factory, width: @width, scale: @scale }
+pub fn Topic.complaint(self, size: Str) -> Complaint {
+  shoe = Shoe { style: @style, factory: @factory, scale: @scale, size, width: @width }
+  Complaint { shoe, kind: @kind, subject: @subject }
 }
 
 // A topic in one size.

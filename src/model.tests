@@ -446,10 +446,10 @@ fn World.next_ordered(self, variant: Variant, step: Int) -> Variant? {
 
 // Two sizes of a shoe and all those between them, whether or not they were ordered.
 fn sizes_between(a: Variant, b: Variant) -> List<Variant> {
-  List.filled_by(
-    (a.size - b.size).abs() + 1,
-    step => Variant { ..a, size: min(a.size, b.size) + step },
-  )
+  List.filled_by((a.size - b.size).abs() + 1, step => Variant {
+    ..a,
+    size: min(a.size, b.size) + step,
+  })
 }
 
 // The problem of this kind and subject in the next ordered size, if each size up to that has one.

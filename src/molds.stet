@@ -34,6 +34,17 @@ spec fn serves(catalog: Catalog, position: Position, mold: Str, fitting: Fitting
   }
 }
 
+pub fn is_shared(catalog: Catalog, position: Position, part: Str) -> Bool {
+  claim result == has_shared_mold(catalog, position, part)
+
+  catalog.parts[part].mold is some(mold)
+    and cover_several_fittings(rows_from(catalog, position, mold))
+}
+
+fn rows_from(catalog: Catalog, position: Position, mold: Str) -> List<Row> {
+  position.rows.filter(row => catalog.parts.get(row.part) is some(other) and other.mold == mold)
+}
+
 // Returns none if the part has no mold, or its mold serves one size and width in this position.
 pub fn sharing(catalog: Catalog, style: Style, position: Position, part: Str) -> Sharing? {
   claim (result is not none) == has_shared_mold(catalog, position, part)
@@ -48,8 +59,7 @@ pub fn sharing(catalog: Catalog, style: Style, position: Position, part: Str) ->
   }
 
   mold = try catalog.parts[part].mold
-  rows =
-    position.rows.filter(row => catalog.parts.get(row.part) is some(other) and other.mold == mold)
+  rows = rows_from(catalog, position, mold)
   if not cover_several_fittings(rows) { return none }
 
   Sharing { mold, blocks: blocks_of(rows, catalog.scales[style.scale], style.widths) }

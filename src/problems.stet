@@ -1,5 +1,5 @@
 // Puts a fault into words.
-import ./blame { are_faults_of, concern_of, has_fault }
+import ./blame { Concern, are_faults_of, concern_of, has_fault }
 import ./buildable
 import ./catalog { Catalog, Shoe, Style }
 import ./faults { Fault, Joint }
@@ -31,7 +31,7 @@ pub data Problem {
   notes: List<Text> = [],  // background to the detail, such as what a shared mold serves
 }
 
-// That one shoe has one kind of problem, in one position or fit. Only claims use this.
+// That one shoe has one kind of problem, in one position or fit.
 pub data Complaint { shoe: Shoe, kind: Kind, subject: Text? }
 
 pub spec fn is_justified(catalog: Catalog, complaint: Complaint) -> Bool {
@@ -76,6 +76,45 @@ spec fn meets_shared_mold(catalog: Catalog, style: Style, joint: Joint) -> Bool 
   fit = style.fits.get(joint.fit) else return false
   has_shared_mold(catalog, style.positions[fit.first.position], joint.first_part)
     or has_shared_mold(catalog, style.positions[fit.second.position], joint.second_part)
+}
+
+// Whether the shoe has that problem, or would have if it were ordered.
+pub fn Complaint.holds(self, catalog: Catalog) -> Bool {
+  claim result == is_justified(catalog, self)
+
+  fault = @fault(catalog) else return false
+  kind: Kind = match fault {
+    // Describing a gap is slow, and a range may run over many sizes.
+    :gap_too_small(joint, _) | :gap_too_large(joint, _) => {
+      style = catalog.styles[@shoe.style]
+      fit = style.fits[joint.fit]
+      is_shared = molds.is_shared(catalog, style.positions[fit.first.position], joint.first_part)
+        or molds.is_shared(catalog, style.positions[fit.second.position], joint.second_part)
+      if is_shared { :shared_mold } else { :misfit }
+    }
+    else => describe(catalog, @shoe, fault).kind
+  }
+
+  kind == @kind
+}
+
+// The words for what's wrong with the shoe in the complaint's position or fit, if anything is.
+pub fn Complaint.detail(self, catalog: Catalog) -> Text? {
+  describe(catalog, @shoe, try @fault(catalog)).detail
+}
+
+// The one fault of the shoe that could justify the complaint.
+fn Complaint.fault(self, catalog: Catalog) -> Fault? {
+  concern: Concern = match (@kind, @subject) {
+    (:unknown_style | :unknown_size | :unknown_width | :unconverted, none) => :placement
+    (:unknown_factory, none) => :factory
+    (:missing_part | :several_parts, some(position)) => :part(position)
+    (:shared_mold | :misfit | :unmeasured, some(fit)) => :fit(fit)
+    (:missing_tooling, some(position)) => :tools(position)
+    else => return none
+  }
+
+  faults.about(catalog, @shoe, concern)
 }
 
 // The fault has to be one that was found for this shoe in this catalog.

@@ -28,7 +28,7 @@ pub fn of(catalog: Catalog, order: Order) -> Report {
   }
 
   verdict = order.check(catalog)
-  listed = failures.of(catalog, verdict.failed, order)
+  listed = failures.of(catalog, verdict.failed, proof_only(order))
   proof accounting.names_the_failed(catalog, order, verdict.failed, listed)
   Report {
     ordered_pairs: verdict.ordered_pairs,

@@ -11,6 +11,32 @@ spec fn complaint_at(topic: Topic, size: Text) -> Complaint {
   Complaint { shoe: Shoe { style, factory, scale, size, width }, kind, subject }
 }
 
+spec fn is_justified_at(catalog: Catalog, topic: Topic, key: Int) -> Bool {
+  labels_of(catalog, topic).get(key) is some(label)
+    and is_justified(catalog, complaint_at(topic, label))
+}
+
+// Each hit at or below this size is parted from it by a size that wouldn't have the problem.
+spec fn is_cut_off(catalog: Catalog, topic: Topic, pairs: [Int], size: Int) -> Bool {
+  every hit, count in pairs {
+    if count > 0 and hit <= size {
+      any stop in hit + 1..size + 1 {
+        (pairs.get(stop) else 0) <= 0 and not is_justified_at(catalog, topic, stop)
+      }
+    }
+  }
+}
+
+// Each bridge would have the problem, and none is left out that could join two hits.
+spec fn are_bridges_of(catalog: Catalog, topic: Topic, pairs: [Int], bridges: Set<Rank>) -> Bool {
+  every bridge in bridges { is_justified_at(catalog, topic, bridge) }
+    and every hit, count in pairs {
+      count <= 0 or every size in 0..hit {
+        pairs[size] > 0 or bridges.has(size) or is_cut_off(catalog, topic, pairs, size)
+      }
+    }
+}
+
 // Only a size that's in no scale is a stray.
 spec fn is_possible(catalog: Catalog, topic: Topic) -> Bool {
   topic.stray_size is not some(label) or catalog.rank_of(topic.scale, label) is none
@@ -87,6 +113,18 @@ proof fn hits_are_pairs(catalog: Catalog, order: Order, topic: Topic, found: Hit
   keys_are_labels(catalog, topic)
 }
 
+proof fn bridged_runs_are_justified(
+  catalog: Catalog,
+  topic: Topic,
+  pairs: [Int],
+  bridges: Set<Rank>,
+  runs: [Range],
+) {
+  require are_bridges_of(catalog, topic, pairs, bridges)
+  require ranges.are_runs_of(pairs, size => not bridges.has(size), runs)
+  claim ranges.are_runs_of(pairs, size => not is_justified_at(catalog, topic, size), runs)
+}
+
 proof fn sizes_are_labels(catalog: Catalog, topic: Topic, range: Range, made: Failure) {
   require is_made_from(topic, labels_of(catalog, topic), range, made), range.first <= range.last
   claim sizes_of(catalog, made) == labels_of(catalog, topic)[range.first..range.last + 1]
@@ -97,13 +135,11 @@ proof fn whole_run_cannot_grow(
   order: Order,
   topic: Topic,
   pairs: [Int],
-  ordered: Set<Rank>,
   range: Range,
   made: Failure,
 ) {
   require is_possible(catalog, topic), are_pairs_of(catalog, order, topic, pairs)
-  require are_ordered_sizes(catalog, order, topic.series(), ordered)
-  require ranges.is_whole(pairs, size => ordered.has(size), range)
+  require ranges.is_whole(pairs, size => not is_justified_at(catalog, topic, size), range)
   require is_made_from(topic, labels_of(catalog, topic), range, made)
   claim not could_grow(catalog, order, made)
 
@@ -112,7 +148,7 @@ proof fn whole_run_cannot_grow(
     prove scale.labels.find(made.first_size) == range.first
     prove scale.labels.find(made.last_size) == range.last
     prove every key, label in scale.labels {
-      ordered.has(key) == order.shoes.has(complaint_in(made, label).shoe)
+      is_justified_at(catalog, topic, key) == is_justified(catalog, complaint_in(made, label))
     }
 
     prove every key, label in scale.labels {
@@ -126,14 +162,12 @@ proof fn run_is_true_range(
   order: Order,
   topic: Topic,
   pairs: [Int],
-  ordered: Set<Rank>,
   range: Range,
   made: Failure,
 ) {
   require is_possible(catalog, topic), are_pairs_of(catalog, order, topic, pairs)
-  require are_ordered_sizes(catalog, order, topic.series(), ordered)
-  require ranges.is_run(pairs, size => ordered.has(size), range)
-  require ranges.is_whole(pairs, size => ordered.has(size), range)
+  require ranges.is_run(pairs, size => not is_justified_at(catalog, topic, size), range)
+  require ranges.is_whole(pairs, size => not is_justified_at(catalog, topic, size), range)
   require is_made_from(topic, labels_of(catalog, topic), range, made)
   claim is_true_range(catalog, order, made)
   claim every complaint: Complaint {
@@ -144,7 +178,7 @@ proof fn run_is_true_range(
   sizes_are_labels(catalog, topic, range, made)
   if catalog.scales.get(topic.scale) is some(scale) { sizes.labels_have_their_ranks(scale) }
   prove every size: Text { complaint_in(made, size) == complaint_at(topic, size) }
-  whole_run_cannot_grow(catalog, order, topic, pairs, ordered, range, made)
+  whole_run_cannot_grow(catalog, order, topic, pairs, range, made)
   prove every key in range.first..=range.last {
     pairs[key] == (order.shoes.get(complaint_at(topic, labels_of(catalog, topic)[key]).shoe) else 0)
   }
@@ -158,13 +192,12 @@ proof fn runs_are_topic(
   order: Order,
   topic: Topic,
   pairs: [Int],
-  ordered: Set<Rank>,
   runs: [Range],
   listed: [Failure],
 ) {
   require is_possible(catalog, topic), are_pairs_of(catalog, order, topic, pairs)
-  require are_ordered_sizes(catalog, order, topic.series(), ordered)
-  require ranges.are_runs_of(pairs, size => ordered.has(size), runs), listed.size == runs.size
+  require ranges.are_runs_of(pairs, size => not is_justified_at(catalog, topic, size), runs),
+    listed.size == runs.size
   require every i, made in listed {
     is_made_from(topic, labels_of(catalog, topic), runs[i], made)
   }
@@ -181,6 +214,6 @@ proof fn runs_are_topic(
       makes(catalog, order, made, complaint) == is_within(catalog, order, topic, runs[i], complaint)
     }
   } by {
-    run_is_true_range(catalog, order, topic, pairs, ordered, runs[i], made)
+    run_is_true_range(catalog, order, topic, pairs, runs[i], made)
   }
 }

@@ -612,3 +612,35 @@ test "a range doesn't run over a size that would have only another fault" with s
     }
   })
 }
+
+test "a range of moves doesn't run over a size that could stay" with scenarios {
+  with_three_molds("MOLD-9", () => {
+    write_order([
+      "Trail,Leon,US,8,D,60", "Trail,Leon,US,10,D,120", "Trail,Leon,EU,42,D,500",
+      "Trail,Leon,US,11,D,30",
+    ])
+    expect run_command("plan catalog order.csv") == CommandResult {
+      stdout: """
+        Move Trail, width D, US 8, 60 pairs: Leon to Porto
+        Move Trail, width D, US 10 to 11, 150 pairs: Leon to Porto
+        Of 710 pairs: 500 ready, 210 moved, 0 waiting, 0 blocked
+
+        """,
+    }
+  })
+}
+
+test "a range of moves doesn't run over a size that couldn't be built there" with scenarios {
+  with_three_molds("DIE-1", () => {
+    write_file("catalog/factories.csv", "factory,tools\nLeon,DIE-1\nPorto,MOLD-8;MOLD-10")
+    write_order(["Trail,Leon,US,8,D,60", "Trail,Leon,US,10,D,120"])
+    expect run_command("plan catalog order.csv") == CommandResult {
+      stdout: """
+        Move Trail, width D, US 8, 60 pairs: Leon to Porto
+        Move Trail, width D, US 10, 120 pairs: Leon to Porto
+        Of 180 pairs: 0 ready, 180 moved, 0 waiting, 0 blocked
+
+        """,
+    }
+  })
+}

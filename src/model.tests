@@ -656,15 +656,23 @@ pub fn World.purchases(self) -> List<(Text, Text, Int, Int)> {
   lines
 }
 
+// The next ordered size, if it makes this move and each size up to it could.
+fn World.next_moved(self, variant: Variant, step: Int, moved: Map<Variant, Int>) -> Variant? {
+  to = moved[variant]
+  other = try @next_ordered(variant, step)
+  could_all_move = sizes_between(variant, other).all(v => @is_short(v) and @builds_at(v, to))
+  if moved.get(other) == to and could_all_move { other } else { none }
+}
+
 // One line for each range of moves, found by walking up from each size that starts one.
 pub fn World.move_lines(self) -> List<Text> {
   moved = @destinations()
   var lines = List<Text>()
   for first in @shoes() {
     to = moved.get(first) else continue
-    if @next_ordered(first, -1) is some(below) and moved.get(below) == to { continue }
+    if @next_moved(first, -1, moved) is not none { continue }
     var last = copy first, pairs = @pairs_of(first)
-    while @next_ordered(last, 1) is some(above) and moved.get(above) == to {
+    while @next_moved(last, 1, moved) is some(above) {
       last = above
       pairs += @pairs_of(last)
     }

@@ -1,8 +1,10 @@
 // What it means for a list of "Move" lines to be a true account of the moves. None of this runs.
 // The code in transfers.stet is proved against it.
+import ./buildable { is_buildable }
 import ./catalog { Catalog, Shoe }
 import ./moves { PlannedShoe }
 import ./orders { Order }
+import ./shortage { is_short }
 import ./transfers { Transfer }
 
 // Each moved shoe is in exactly one line, and no other ordered shoe is in any.
@@ -18,8 +20,8 @@ pub spec fn are_lines_of(
   }
 }
 
-// The first and last sizes were ordered, each size that was ordered makes the move, and the pairs
-// are those that were ordered in them.
+// The first and last sizes were ordered, each size that was ordered makes the move, every size
+// could make it, ordered or not, and the pairs are those that were ordered in them.
 pub spec fn is_true_line(
   catalog: Catalog,
   order: Order,
@@ -35,8 +37,16 @@ pub spec fn is_true_line(
     and every each in planned {
       if takes_in(catalog, line, each.shoe) { each.fate == :moved(line.route.to) }
     }
+    and every size in scale.labels[first..last + 1] {
+      could_move(catalog, shoe_in(line, size), line.route.to)
+    }
     and line.pairs
       == scale.labels[first..last + 1].sum(size => order.shoes.get(shoe_in(line, size)) else 0)
+}
+
+// The shoe is short where it is, and can be built at the other factory. Room doesn't count.
+pub spec fn could_move(catalog: Catalog, shoe: Shoe, to: Text) -> Bool {
+  is_short(catalog, shoe) and is_buildable(catalog, Shoe { ..shoe, factory: to })
 }
 
 pub spec fn takes_in(catalog: Catalog, line: Transfer, shoe: Shoe) -> Bool {

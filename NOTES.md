@@ -21,7 +21,8 @@ None.
 12. Getting the listed tools, down to any line, frees exactly as many waiting pairs as those lines
     say. The whole list frees them all.
 13. Each moved pair is in exactly one "Move" line, and every ordered size in that line's range makes
-    its move.
+    its move. Every size in it, ordered or not, is short where it was and can be built where it
+    goes.
 
 ## Other rules
 - A conversion is never read backward, or chained through a third scale. Tables round, so either
@@ -81,9 +82,9 @@ None.
   style in the whole order, regardless of room. Ties go to the one that factories.csv names first.
 - A factory that the room file doesn't list takes nothing in, and moving pairs out makes no room. An
   unknown or repeated factory there is an input error. Without the file there's no limit.
-- A range of moves is for one style, width, scale and two factories. It runs on over sizes that
-  weren't ordered from the factory that it leaves, and an ordered size that doesn't make the same
-  move ends it. Ranges are printed in the sequence in which `expand` lists their smallest sizes.
+- A range of moves is for one style, width, scale and two factories. A size that was ordered from
+  the factory that it leaves, and doesn't make the same move, ends it. Ranges are printed in the
+  sequence in which `expand` lists their smallest sizes.
 - Tools are listed for the factory where a waiting shoe was ordered: those that the most pairs need
   first, then in the catalog's sequence of factories, then by character code. A shoe that needs one
   tool for several parts counts once.

@@ -47,6 +47,8 @@ the example's plan, with `--room example/room.csv`:
 
 - Shoes take their turns in the order's sequence. To keep a style together, each goes to the factory
   that has the tools for the most short pairs of its style.
+- A "Move" line runs over a size that wasn't ordered only if that size would be short at the first
+  factory, and could be built at the second. Room doesn't count for it.
 - "Frees" is the waiting pairs that can be built with that tool, once those above it have been got.
 - `--room` names a CSV file with the columns `factory` and `pairs`: how many moved pairs each
   factory can take in. One that isn't listed takes none. Without `--room` there's no limit.
@@ -121,7 +123,8 @@ is proved to say what was found.
   goes to the one with the tools for the most short pairs of its style (src/fates.stet). This
   doesn't make it the best plan: where room is tight, other moves might leave fewer pairs waiting.
 - Each moved shoe is in exactly one "Move" line, which names its two factories, and no other ordered
-  shoe is in any. A line begins and ends at ordered sizes, and its pairs are those ordered in it
+  shoe is in any. A line begins and ends at ordered sizes, and its pairs are those ordered in it.
+  Every size in it, ordered or not, is short where it was and can be built where it goes
   (src/routing.stet).
 - Once the moves are made, only the waiting and blocked pairs can't be built.
 - There's one line for each factory and tool that waiting shoes lack, with the pairs that need it.

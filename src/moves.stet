@@ -10,6 +10,7 @@ import ./fates {
 import ./orders { Order, Pairs }
 import ./parts { Tooling }
 import ./room_file { Room }
+import ./routing
 import ./shortage
 import ./standings { Standing, is_standing_of }
 
@@ -166,6 +167,15 @@ fn pairs_tooled(tooling: Tooling, shoes: [AssessedShoe]) -> Int {
   } else {
     0
   })
+}
+
+// Whether the shoe is short where it is, and `to` could build it if it had room.
+pub fn is_movable(catalog: Catalog, shoe: Shoe, to: Text) -> Bool {
+  claim result == routing.could_move(catalog, shoe, to)
+
+  proof shortage.only_tools_matter(catalog, shoe, to)
+  :short(tools) = standings.of(catalog, shoe) else return false
+  catalog.factories.get(to) is some(tooling) and has_all(tooling, tools)
 }
 
 fn has_all(tooling: Tooling, tools: [Text]) -> Bool { tools.all(tool => tooling.has(tool)) }

@@ -1,4 +1,4 @@
-// Finds which sizes were ordered, since a range runs on over those that weren't.
+// Finds which sizes were ordered, since a range of moves may only run on over those that weren't.
 import ./catalog { Catalog, Shoe }
 import ./orders { Order }
 import ./sizes { Rank }

@@ -1,4 +1,4 @@
-// Joins the moves of neighboring ordered sizes into ranges.
+// Joins the moves of neighboring sizes into ranges.
 part proofs/transfers
 
 import ./catalog { Catalog, Shoe }
@@ -6,7 +6,7 @@ import ./fates { are_shoes_of }
 import ./moves { PlannedShoe }
 import ./orders { Order, Pairs }
 import ./ranges { Range }
-import ./routing { are_lines_of, is_true_line, shoe_in, takes_in }
+import ./routing { are_lines_of, could_move, is_true_line, shoe_in, takes_in }
 import ./series { Series, are_ordered_sizes }
 import ./sizes { Rank, Scale, span_name }
 
@@ -17,6 +17,10 @@ fn Route.series(self) -> Series {
   Series { style: @style, factory: @from, width: @width, scale: @scale }
 }
 
+fn Route.shoe(self, size: Str) -> Shoe {
+  Shoe { style: @style, factory: @from, scale: @scale, size, width: @width }
+}
+
 // Sizes are in the scale of the order.
 pub data Transfer { route: Route, first_size: Text, last_size: Text, pairs: Pairs }
 
@@ -25,7 +29,7 @@ type Places = Map<Rank, Int>
 
 // The result is sorted by where each range's smallest size comes in `planned`.
 pub fn of(catalog: Catalog, order: Order, planned: [PlannedShoe]) -> List<Transfer> {
-  proved require are_shoes_of(order, planned)
+  proved require are_shoes_of(order, planned), are_moves_possible(catalog, planned)
   claim are_lines_of(catalog, order, planned, result)
 
   prove is_plan_of(order, planned)
@@ -59,6 +63,7 @@ fn of_route(
 ) -> List<(Int, Transfer)> {
   proved require is_plan_of(order, planned), are_places_of(catalog, planned, route, places)
   proved require are_ordered_sizes(catalog, order, route.series(), ordered)
+  proved require are_moves_possible(catalog, planned)
   claim every entry in result { is_true_line(catalog, order, planned, entry.1) }
   claim every each in planned {
     result.count(entry => takes_in(catalog, entry.1, each.shoe))
@@ -78,7 +83,8 @@ fn of_route(
 
   proof places_are_pairs(catalog, order, planned, route, places, pairs)
   var listed = List<(Int, Transfer)>()
-  runs = ranges.of(pairs, size => ordered.has(size))
+  bridges = bridges_of(catalog, route, scale, pairs, ordered)
+  runs = ranges.of(pairs, size => not bridges.has(size))
   for at, range in runs {
     invariant every entry in listed { is_true_line(catalog, order, planned, entry.1) }
     invariant every each in planned {
@@ -93,11 +99,37 @@ fn of_route(
 
     (first_size, last_size) = (scale.labels[range.first], scale.labels[range.last])
     transfer = Transfer { route, first_size, last_size, pairs: range.pairs }
-    proof run_is_true_line(catalog, order, planned, pairs, ordered, range, transfer)
+    proof run_is_true_line(catalog, order, planned, pairs, ordered, bridges, range, transfer)
     listed.push((places[range.first], transfer))
   }
 
   listed
+}
+
+// Finds the sizes that weren't ordered and that a range may run over, since they could move too. To
+// save time, it only tries those that lead on from one moved size toward another.
+fn bridges_of(
+  catalog: Catalog,
+  route: Route,
+  scale: Scale,
+  pairs: [Int],
+  ordered: Set<Rank>,
+) -> Set<Rank> {
+  claim are_bridges_of(catalog, route, scale, ordered, result)
+
+  var bridges = Set<Rank>(), is_open = false
+  last = pairs.find_last_where(count => count > 0) else return bridges
+  for size in 0..last {
+    if ordered.has(size) {
+      is_open = pairs[size] > 0
+    } else if is_open and moves.is_movable(catalog, route.shoe(scale.labels[size]), route.to) {
+      bridges.add(size)
+    } else {
+      is_open = false
+    }
+  }
+
+  bridges
 }
 
 fn places_by_route(catalog: Catalog, planned: [PlannedShoe]) -> Map<Route, Places> {

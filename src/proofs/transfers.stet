@@ -7,6 +7,12 @@ spec fn is_plan_of(order: Order, planned: [PlannedShoe]) -> Bool {
     and planned.all_distinct(each => each.shoe)
 }
 
+spec fn are_moves_possible(catalog: Catalog, planned: [PlannedShoe]) -> Bool {
+  every each in planned {
+    if each.fate is :moved(to) { could_move(catalog, each.shoe, to) }
+  }
+}
+
 spec fn goes_by(each: PlannedShoe, route: Route) -> Bool {
   each.fate == :moved(route.to) and series.of(each.shoe) == route.series()
 }
@@ -59,12 +65,30 @@ spec fn are_pairs_of(
     and every rank, label in scale.labels {
       pairs[rank] == 0 or order.shoes.get(shoe_at(route, label)) == pairs[rank]
     }
+    and every rank, label in scale.labels {
+      pairs[rank] == 0
+        or any each in planned { goes_by(each, route) and each.shoe == shoe_at(route, label) }
+    }
     and every each in planned {
       if series.of(each.shoe) == route.series() {
         goes_by(each, route)
           == (scale.labels.find(each.shoe.size) is some(rank) and pairs[rank] > 0)
       }
     }
+}
+
+spec fn are_bridges_of(
+  catalog: Catalog,
+  route: Route,
+  scale: Scale,
+  ordered: Set<Rank>,
+  bridges: Set<Rank>,
+) -> Bool {
+  every rank, label in scale.labels {
+    if bridges.has(rank) {
+      not ordered.has(rank) and could_move(catalog, shoe_at(route, label), route.to)
+    }
+  }
 }
 
 spec fn is_within(scale: Scale, route: Route, range: Range, shoe: Shoe) -> Bool {
@@ -98,6 +122,7 @@ proof fn run_is_true_line(
   planned: [PlannedShoe],
   pairs: [Int],
   ordered: Set<Rank>,
+  bridges: Set<Rank>,
   range: Range,
   line: Transfer,
 ) {
@@ -107,7 +132,9 @@ proof fn run_is_true_line(
 
   require are_pairs_of(order, planned, line.route, scale, pairs)
   require are_ordered_sizes(catalog, order, line.route.series(), ordered)
-  require ranges.is_run(pairs, size => ordered.has(size), range)
+  require are_moves_possible(catalog, planned),
+    are_bridges_of(catalog, line.route, scale, ordered, bridges)
+  require ranges.is_run(pairs, size => not bridges.has(size), range)
   require line.first_size == scale.labels[range.first], line.last_size == scale.labels[range.last]
   require line.pairs == range.pairs
 

@@ -644,3 +644,33 @@ test "a range of moves doesn't run over a size that couldn't be built there" wit
     }
   })
 }
+
+const ditto_complaint =
+  `a cell of several lines begins with a line break or a comma (is a lone " used as a ditto mark?)`
+
+test "ditto marks that would swallow a line of the order are refused" with scenarios {
+  with_three_molds("MOLD-9", () => {
+    write_file(
+      "order.csv",
+      "style,factory,scale,size,width,pairs,note\nTrail,Leon,US,9,D,100,rush\n"
+        + "Trail,Leon,US,9.5,D,100,\"\nTrail,Leon,US,10,D,100,\"\n",
+    )
+    expect run_command("check catalog order.csv")
+      == CommandResult { exit_code: 2, stderr: "shoeparts: order.csv:3: {ditto_complaint}\n" }
+  })
+}
+
+test "ditto marks that would swallow a line of the catalog are refused" with scenarios {
+  with_three_molds("MOLD-9", () => {
+    lines: List<Text> = [
+      "style,position,by,first_size,last_size,widths,part",
+      "Trail,outsole,design,8,8.5,*,SOLE-8",
+      `Trail,outsole,",9,9.5,*,SOLE-9`,
+      `Trail,outsole,",10,11,*,SOLE-10`,
+    ]
+    write_file("catalog/parts_lists.csv", lines.join("\n"))
+    write_order(["Trail,Leon,US,8,D,60", "Trail,Leon,US,10,D,120", "Trail,Leon,EU,42,D,500"])
+    expect run_command("expand catalog order.csv")
+      == CommandResult { exit_code: 2, stderr: "shoeparts: parts_lists.csv:3: {ditto_complaint}\n" }
+  })
+}

@@ -3,6 +3,7 @@ import random
 import ./catalog_files
 import ./model { World }
 import ./order_file
+import ./worlds
 
 const blank_rows: List<Text> = ["", "  ", ",", ",,,,,", " , ,,,,,,,,,,,"]
 const other_columns: List<Text> = ["", " ", "note", "Note", "pairs2", "old part"]
@@ -81,4 +82,65 @@ fn padded(text: Str, seed: u64) -> Text {
 
 test "every file is read the same with any spaces around its names" (seed: u64, padding: u64) {
   expect_same_reading(World(seed), text => padded(text, padding))
+}
+
+const file_names: List<Text> = [
+  "sizes.csv", "conversions.csv", "parts.csv", "dimensions.csv", "factories.csv", "styles.csv",
+  "parts_lists.csv", "fits.csv", "order.csv", "room.csv",
+]
+
+const small_spaces: List<Text> = ["", " ", "\t", "\u{a0} "]
+
+// Ditto marks are typed in a new column of one file, on two lines that may be the header or blank.
+test "two ditto marks never swallow a line, in any column of any file" (seed: u64, typing: u64) {
+  var rng = random.new(typing)
+  world = World.to_plan(seed)
+  names = file_names.filter(name => name != "room.csv" or world.has_room_file())
+  typed = names[rng.below(names.size)]
+  var rows = world.file(typed).lines().map(line => line.split(',').map(cell => "{cell}"))
+  for _ in 0..2 {
+    rows.insert(rng.below(rows.size + 1), List.filled(rows[0].size, ""))
+  }
+
+  column = rng.below(rows[0].size + 1)
+  first = rng.below(rows.size - 1)
+  second = first + 1 + rng.below(rows.size - first - 1)
+  ditto = "\"{small_spaces[rng.below(small_spaces.size)]}"
+  for at, edit row in rows {
+    row.insert(column, if at == first { ditto } else if at == second { "\"" } else { "" })
+  }
+
+  text = rows.map(row => row.join(",")).join(if rng.below(2) == 0 { "\n" } else { "\r\n" })
+  _ = worlds.inputs_from(world, name => if name == typed {
+    text
+  } else {
+    world.file(name)
+  }) catch BadInput(e) {
+    expect (e.file, e.line) == (typed, first + 1)
+    return
+  }
+
+  panic("ditto marks were accepted")
+}
+
+data Count is csv.Csv { pairs: Int }
+
+fn counts_in(text: Str) -> List<Int> {
+  var counts = List<Int>()
+  Sheet { name: "counts.csv", text }.each_row<Count>(row => counts.push(row.pairs))
+  counts
+}
+
+test "a quoted cell is refused just if it has several lines, and starts as a ditto mark's does" {
+  space = small_spaces[each(0..small_spaces.size)]
+  for start in ["\n", "\r\n", "\r", ",\n", ", a\r\nb", "\nrush"] {
+    cell = "\"{space}{start}\""
+    expect counts_in("note,pairs\n\"a\nb\",1\n{cell},2") fails BadInput { line: 4, .. }
+    expect counts_in("note,pairs\n{cell},\n,2") fails BadInput { line: 2, .. }
+    expect counts_in("{cell},pairs\n,2") fails BadInput { line: 1, .. }
+  }
+
+  for start in ["", ",", ", a", "a\n", "a,\r\n,b", "\"\"\n", ";\n"] {
+    expect counts_in("note,pairs\n\"{space}{start}\",1\n,2") == [1, 2]
+  }
 }

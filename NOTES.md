@@ -64,7 +64,8 @@ None.
   invisible characters and the way that an accent is encoded.
 - Column names may be in any case and order. Other columns are ignored, even if their names repeat.
 - Files are UTF-8, with commas between cells. Blank rows are skipped, and the first other row is the
-  header.
+  header. A cell that looks like ditto marks is refused even in the header or a blank row, and a CR
+  alone counts as a line break there.
 - A catalog file that's a link to somewhere outside the catalog's folder is refused. The folder
   itself may be a link.
 - A line of `expand` has the status `ok`, `not_used` (an optional position with no part),

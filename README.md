@@ -74,6 +74,11 @@ header, even if it has no rows. A list in a cell is written `D;2E`.
 | fits.csv | `style`, `fit`, `first_position`, `first_dimension`, `second_position`, `second_dimension`, `min_mm`, `max_mm` | That the first dimension less the second has to be from `min_mm` to `max_mm`, inclusive. One limit may be blank. |
 | factories.csv | `factory`, `tools` | Molds and other tools that a factory has. Its rows add up. |
 
+A quoted cell may have several lines, but in any file and any column it's refused if it then begins
+with a line break or a comma, spaces aside. That's how CSV reads two lone `"` that were typed as
+ditto marks, and the lines between them would be lost. Other stray quotes can still swallow lines
+with no warning, as `"rush` on one line and `6"` on a later one do.
+
 A fit that fails is a *shared mold mismatch* if either part's mold serves more than one size or
 width in that position of the style. Only the fits in fits.csv are tested, so **a style with no fits
 passes without any being tested,** and with no warning. NOTES.md has the finer rules.

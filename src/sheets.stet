@@ -47,7 +47,26 @@ pub fn Sheet.each_row<T: csv.Csv + Owned>(self, handle: fn(T) fails Mistake) {
 // Passes over blank rows, which a spreadsheet saves as ",,". Returns false at the end of the file.
 fn next_filled_row(edit reader: csv.Reader) -> Bool {
   while reader.next() {
+    if reader.row.any(cell => looks_like_dittos(cell)) {
+      fail Mistake {
+        message: "a cell of several lines begins with a line break or a comma "
+          + `(is a lone " used as a ditto mark?)`,
+      }
+    }
+
     if not reader.row.all(cell => cell.is_blank()) { return true }
+  }
+
+  false
+}
+
+// To CSV, two lone quotes on different lines enclose one cell, which swallows the rows between
+// them. That cell begins with whatever ended the first quote's own.
+fn looks_like_dittos(cell: Str) -> Bool {
+  if not cell.has('\n') and not cell.has('\r') { return false }
+  for c in cell.chars {
+    if c is '\n' | '\r' | ',' { return true }
+    if not c.is_space() { break }
   }
 
   false

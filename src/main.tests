@@ -324,7 +324,7 @@ test "plan prints just its totals if there's nothing to do" with scenarios {
   })
 }
 
-test "plan can print the revised order, with a line for each shoe" with scenarios {
+test "plan can print the revised order, with each of its lines" with scenarios {
   with_factories(
     [leon, "Porto,{all_tools}", "Hanoi,MOLD-10;LAST-10", "Chennai,{all_tools}"],
     () => {
@@ -345,6 +345,7 @@ test "plan can print the revised order, with a line for each shoe" with scenario
           Trail,Hanoi,US,10,2E,30
           Trail,Leon,US,11,2E,1
           Trail,Leon,US,12,2E,6
+          Trail,Leon,US,9,D,0
           Trail,Porto,US,11,D,7
 
           """,
@@ -672,5 +673,39 @@ test "ditto marks that would swallow a line of the catalog are refused" with sce
     write_order(["Trail,Leon,US,8,D,60", "Trail,Leon,US,10,D,120", "Trail,Leon,EU,42,D,500"])
     expect run_command("expand catalog order.csv")
       == CommandResult { exit_code: 2, stderr: "shoeparts: parts_lists.csv:3: {ditto_complaint}\n" }
+  })
+}
+
+test "the revised order has the order's own header, lines and columns" with scenarios {
+  with_three_molds("MOLD-9", () => {
+    write_file(
+      "order.csv",
+      """
+        PO,Style,color,size,scale,width,pairs,Factory,note
+        A1,Trail,"red",10,US,D,150,Leon,"rush, by air"
+        A1,Trail,red,9,US,D,80,Leon,"box in sixes
+        label ""EU""\"
+
+        A2,Trail,blue,10,US,D,150,Leon,
+        A2,Trail,green,10,US,D,0,Leon,dropped
+        A2,Trail,blue,10,US,D,40,Porto,
+        A3,Trail,blue,13,US,D,5,Leon,=1+1
+
+        """,
+    )
+    expect run_command("plan catalog order.csv --revised") == CommandResult {
+      exit_code: 1,
+      stdout: """
+        PO,Style,color,size,scale,width,pairs,Factory,note
+        A1,Trail,red,10,US,D,150,Porto,"rush, by air"
+        A1,Trail,red,9,US,D,80,Leon,"box in sixes
+        label ""EU""\"
+        A2,Trail,blue,10,US,D,150,Porto,
+        A2,Trail,green,10,US,D,0,Leon,dropped
+        A2,Trail,blue,10,US,D,40,Porto,
+        A3,Trail,blue,13,US,D,5,Leon,=1+1
+
+        """,
+    }
   })
 }

@@ -703,9 +703,9 @@ pub fn World.plan(self) -> Text {
 // All that `plan --revised` prints.
 pub fn World.revised_order(self) -> Text {
   moved = @destinations()
-  lines = @shoes().map(variant => {
-    factory = moved.get(variant) else variant.factory
-    "{order_cells(Variant { ..variant, factory })},{@pairs_of(variant)}\n"
+  lines = @order.map(((variant, pairs)) => {
+    factory = if pairs == 0 { variant.factory } else { moved.get(variant) else variant.factory }
+    "{order_cells(Variant { ..variant, factory })},{pairs}\n"
   })
 
   "style,factory,scale,size,width,pairs\n" + lines.join("")

@@ -1,3 +1,4 @@
+import random
 import ./model { World }
 import ./order_file
 import ./sheets { Sheet }
@@ -44,4 +45,50 @@ test "any name that an order can have is read back from the revised order" (piec
   order = order_file.read(Sheet { name: "order.csv", text }) catch sheets.BadInput(_) { return }
   revised = of(Catalog {}, order, none).as_revised_order()
   expect order_file.read(Sheet { name: "revised.csv", text: revised }).shoes == order.shoes
+}
+
+const notes: List<Text> = [
+  "", " ", "red", " 09 ", "=1+1", "\"", "a, b", "a\nb", "a\r\n\r\n,b", "Léon", "F0", "note",
+]
+
+const paddings: List<Text> = ["", "", " ", "\u{a0}"]
+
+fn any_of(choices: [Text], edit rng: random.Rng) -> Text { choices[rng.below(choices.size)] }
+
+fn in_quotes(cell: Str) -> Text { "\"{cell.replace("\"", "\"\"")}\"" }
+
+fn as_needed(cell: Str) -> Text {
+  if cell.chars.any(c => c is ',' | '"' | '\n' | '\r') { in_quotes(cell) } else { cell }
+}
+
+test "in any layout, only the factories of moved shoes are revised" (seed: u64, layout: u64) {
+  world = World.to_plan(seed)
+  (before, after) = (world.file("order.csv").lines(), world.revised_order().lines())
+  var rng = random.new(layout), text = any_of(["", "\u{feff}"], edit rng), expected = ""
+  var places = List.filled_by(6 + rng.below(4), at => at)
+  rng.shuffle(edit places)
+  for at, line in before {
+    (names, revised) = (line.split(',').list(), after[at].split(',').list())
+    var cells = List<Text>(), wanted = List<Text>()
+    for place in places {
+      name = names.get(place)
+      cell = if name is some(word) {
+        spelled = if at == 0 and rng.below(2) == 0 { word.upper_ascii() } else { "{word}" }
+        "{any_of(paddings, edit rng)}{spelled}{any_of(paddings, edit rng)}"
+      } else {
+        any_of(notes, edit rng)
+      }
+
+      cells.push(if rng.below(4) == 0 { in_quotes(cell) } else { as_needed(cell) })
+      wanted.push(as_needed(if name == revised.get(place) { cell } else { revised[place] }))
+    }
+
+    while rng.below(4) == 0 { text.add(any_of(["\n", " ,,\r\n"], edit rng)) }
+    text.add(cells.join(",") + any_of(["\n", "\r\n"], edit rng))
+    expected.add(wanted.join(",") + "\n")
+  }
+
+  (catalog, order, room) =
+    worlds.inputs_from(world, name => if name == "order.csv" { text } else { world.file(name) })
+  expect of(catalog, order, room).as_revised_order() == expected
 }

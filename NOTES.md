@@ -23,6 +23,7 @@ None.
 13. Each moved pair is in exactly one "Move" line, and every ordered size in that line's range makes
     its move. Every size in it, ordered or not, is short where it was and can be built where it
     goes.
+14. The revised order's cells differ from the order's only in moved shoes' factories.
 
 ## Other rules
 - A conversion is never read backward, or chained through a third scale. Tables round, so either
@@ -91,5 +92,5 @@ None.
   tool for several parts counts once.
 - A tool frees the waiting pairs that can then be built where they were ordered. Moves that it would
   make possible aren't counted.
-- The revised order has one line for each shoe, so a moved shoe isn't merged with the same one at
-  its new factory. Its names are written as they are, even formulas.
+- The revised order keeps the spaces around a cell, but for a factory that changes. Its rows end in
+  LF, and it has no byte-order mark, whatever the order had.

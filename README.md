@@ -52,8 +52,11 @@ the example's plan, with `--room example/room.csv`:
 - "Frees" is the waiting pairs that can be built with that tool, once those above it have been got.
 - `--room` names a CSV file with the columns `factory` and `pairs`: how many moved pairs each
   factory can take in. One that isn't listed takes none. Without `--room` there's no limit.
-- `--revised` prints only the order after the moves, for `check` to read. Its names are written as
-  they are, so a spreadsheet would run one that looks like a formula.
+- `--revised` prints only the order after the moves, to take the real one's place. It has the
+  order's own header and all its lines, in their sequence and with all their columns. Only the
+  factory changes, on each line that has pairs of a moved shoe. Lines of 0 pairs stay as they are,
+  and blank rows are left out. Every cell keeps its text, quoted only where CSV needs it, so a
+  spreadsheet would run a formula in one, and a terminal would act on a control character.
 
 `plan` exits with 0 if nothing is waiting or blocked, and else with 1. Its 2 and 3 are as for
 `check`.
@@ -132,6 +135,9 @@ is proved to say what was found.
   Every size in it, ordered or not, is short where it was and can be built where it goes
   (src/routing.stet).
 - Once the moves are made, only the waiting and blocked pairs can't be built.
+- The revised order has the header and each line that was read, in their sequence. No cell differs
+  but the factory on a line with pairs of a moved shoe, which is the one that it goes to
+  (src/revision.stet).
 - There's one line for each factory and tool that waiting shoes lack, with the pairs that need it.
   Getting the tools down to any line frees exactly as many waiting pairs as those lines say, and the
   whole list frees them all (src/freeing.stet). A freed pair can be built where it was ordered.
@@ -157,7 +163,8 @@ at least one size and width, and a fit names positions of its style.
 - `expand`'s CSV, its `built_size` and `pairs`, and that it goes through every shoe.
 - That each range of `plan`'s moves is as long as it can be, the sequence of its "Move" and "Get"
   lines, and all of its text.
-- The revised order's CSV, and that `check` reads it back and finds just the waiting and blocked
+- Reading the order's cells for `--revised`, with each line's shoe and which column is the factory,
+  and writing them as CSV. Also that `check` reads that back, and finds just the waiting and blocked
   pairs.
 
 On random files with every kind of fault, the tests compare the whole text report, every cell of

@@ -43,12 +43,12 @@ table Exit       | code: u8 {
   output_lost    | 3
 }
 
-fn read_inputs(catalog_folder: cli.File, order: cli.File) -> (Catalog, Order) {
+// The order comes with its file, which may be a pipe and so can't be opened again to revise it.
+fn read_inputs(catalog_folder: cli.File, order: cli.File) -> (Catalog, Order, Sheet) {
   folder = catalog_folder.path()
-  (
-    catalog_files.read(name => Sheet { name, text: io.read_text("{folder}/{name}") }),
-    order_file.read(Sheet { name: order.text(), text: io.read_text(order.path()) }),
-  )
+  catalog = catalog_files.read(name => Sheet { name, text: io.read_text("{folder}/{name}") })
+  order_sheet = Sheet { name: order.text(), text: io.read_text(order.path()) }
+  (catalog, order_file.read(order_sheet), order_sheet)
 }
 
 fn read_room(file: cli.File?, catalog: Catalog) -> Room? {
@@ -74,20 +74,33 @@ spec fn is_plan(
   output: Str,
   catalog: Catalog,
   order: Order,
+  order_sheet: Sheet,
   room: Room?,
   options: PlanOptions,
 ) -> Bool {
   made = plan.of(catalog, order, room)
-  output == if options.revised { made.as_revised_order() } else { made.as_text() }
+  if not options.revised { return output == made.as_text() }
+  made.as_revised_order(order_sheet) returns revised and output == revised
 }
 
-fn make_plan(catalog: Catalog, order: Order, room: Room?, options: PlanOptions) -> (Text, Exit) {
-  claim result.1
-    == if plan.of(catalog, order, room).can_be_built(catalog) { :success } else { :pairs_affected }
-  claim is_plan(result.0, catalog, order, room, options)
+fn make_plan(
+  catalog: Catalog,
+  order: Order,
+  order_sheet: Sheet,
+  room: Room?,
+  options: PlanOptions,
+) -> (Text, Exit) {
+  spec is_complete = plan.of(catalog, order, room).can_be_built(catalog)
+  claim if succeeds {
+    result.1 == if is_complete { :success } else { :pairs_affected }
+  }
+
+  claim if succeeds {
+    is_plan(result.0, catalog, order, order_sheet, room, options)
+  }
 
   made = plan.of(catalog, order, room)
-  output = if options.revised { made.as_revised_order() } else { made.as_text() }
+  output = if options.revised { made.as_revised_order(order_sheet) } else { made.as_text() }
   (output, if made.is_complete() { :success } else { :pairs_affected })
 }
 
@@ -95,16 +108,16 @@ fn make_plan(catalog: Catalog, order: Order, room: Room?, options: PlanOptions) 
 fn run(command: Command) -> (Text, Exit) {
   match command {
     :check(catalog_folder, order_path, options) => {
-      (catalog, order) = read_inputs(catalog_folder, order_path)
+      (catalog, order, _) = read_inputs(catalog_folder, order_path)
       check(catalog, order, options)
     }
     :expand(catalog_folder, order_path) => {
-      (catalog, order) = read_inputs(catalog_folder, order_path)
+      (catalog, order, _) = read_inputs(catalog_folder, order_path)
       (expansion.as_csv(catalog, order), :success)
     }
     :plan(catalog_folder, order_path, options) => {
-      (catalog, order) = read_inputs(catalog_folder, order_path)
-      make_plan(catalog, order, read_room(options.room, catalog), options)
+      (catalog, order, order_sheet) = read_inputs(catalog_folder, order_path)
+      make_plan(catalog, order, order_sheet, read_room(options.room, catalog), options)
     }
   }
 }
@@ -113,12 +126,18 @@ fn complain(exit: Exit, message: Str) -> u8 {
   io.report(exit.code, "shoeparts: {system.unquoted_line(message)}")
 }
 
-spec fn is_answer(output: Str, command: Command, catalog: Catalog, order: Order) -> Bool {
+spec fn is_answer(
+  output: Str,
+  command: Command,
+  catalog: Catalog,
+  order: Order,
+  order_sheet: Sheet,
+) -> Bool {
   match command {
     :check(_, _, options) => is_report(output, catalog, order, options)
     :expand(_, _) => output == expansion.as_csv(catalog, order)
     :plan(_, _, options) => any read_room(_, _) returned room {
-      is_plan(output, catalog, order, room, options)
+      is_plan(output, catalog, order, order_sheet, room, options)
     }
   }
 }
@@ -154,7 +173,7 @@ fn main() -> u8 {
         any read_inputs(_, _) returned inputs {
           any run(_) returned outcome {
             io.printed() == outcome.0.bytes
-              and is_answer(outcome.0, options.command, inputs.0, inputs.1)
+              and is_answer(outcome.0, options.command, inputs.0, inputs.1, inputs.2)
           }
         }
       }

@@ -7,15 +7,35 @@ import ./sheets { Mistake, Name, Sheet }
 data OrderLine { style: Name, factory: Name, scale: Name, size: Name, width: Name, pairs: Pairs }
 OrderLine is csv.Csv
 
+fn OrderLine.shoe(self) -> Shoe {
+  Shoe { style: @style, factory: @factory, scale: @scale, size: @size, width: @width }
+}
+
 // Names that the catalog doesn't know are accepted here, so that their pairs are reported.
 pub fn read(sheet: Sheet) -> Order {
   var order = Order()
   sheet.each_row<OrderLine>(line => {
-    OrderLine { style, factory, scale, size, width, pairs } = line
-    order.add(Shoe { style, factory, scale, size, width }, pairs) catch orders.TooManyPairs {} {
+    order.add(line.shoe(), line.pairs) catch orders.TooManyPairs {} {
       fail Mistake { message: "the order has too many pairs to count" }
     }
   })
 
   order
+}
+
+// Every cell of an order's file, apart from its blank rows.
+pub data WrittenOrder { header: List<Text>, factory_column: Size, lines: List<Line> }
+pub data Line { shoe: Shoe, pairs: Pairs, cells: List<Text> }
+
+pub fn read_as_written(sheet: Sheet) -> WrittenOrder {
+  var lines = List<Line>()
+  header = sheet.each_row_with_cells<OrderLine>((line, cells) => lines.push(Line {
+    shoe: line.shoe(),
+    pairs: line.pairs,
+    cells,
+  }))
+
+  factory_column =
+    sheets.find_column("factory", header) else panic("a file without that column is refused")
+  WrittenOrder { header, factory_column, lines }
 }

@@ -1,14 +1,16 @@
 // Where to move pairs and which tools to get, as it's printed.
-import csv
 import ./buildable { is_buildable }
-import ./catalog { Catalog, Shoe }
+import ./catalog { Catalog }
 import ./fates { are_fates_of }
 import ./freeing { are_needed_as_said, frees_as_said, waiting_pairs }
 import ./moves { PlannedShoe }
+import ./order_file
 import ./orders { Order, Pairs }
 import ./purchases { Purchase }
+import ./revision
 import ./room_file { Room }
 import ./routing { are_lines_of }
+import ./sheets { Sheet }
 import ./transfers { Transfer }
 
 pub data Totals { ready: Pairs = 0, moved: Pairs = 0, waiting: Pairs = 0, blocked: Pairs = 0 }
@@ -104,14 +106,7 @@ pub fn Plan.as_text(self) -> Text {
   text + "{waiting.with_commas()} waiting, {blocked.with_commas()} blocked\n"
 }
 
-// Unlike `expand`, this puts no mark before a formula, since `check` has to read the names back.
-pub fn Plan.as_revised_order(self) -> Text {
-  var out = csv.Writer.for_programs(',', line_ending: :lf)
-  out.write_row(["style", "factory", "scale", "size", "width", "pairs"])
-  for each in @shoes {
-    Shoe { style, factory, scale, size, width } = each.revised()
-    out.write_row([style, factory, scale, size, width, "{each.pairs}"])
-  }
-
-  out.take_text()
+// Takes the file that the plan's order was read from.
+pub fn Plan.as_revised_order(self, order_sheet: Sheet) -> Text {
+  revision.as_csv(order_file.read_as_written(order_sheet), @shoes)
 }

@@ -1,22 +1,23 @@
 import random
 import ./model { World }
-import ./order_file
-import ./sheets { Sheet }
 import ./worlds
+
+fn order_sheet(text: Str) -> Sheet { Sheet { name: "order.csv", text } }
 
 test "from the files to the text, the planner agrees with a plain model" (seed: u64) {
   world = World.to_plan(seed)
   (catalog, order, room) = worlds.inputs_of(world)
   made = of(catalog, order, room)
   expect made.as_text() == world.plan()
-  expect made.as_revised_order() == world.revised_order()
+  expect made.as_revised_order(order_sheet(world.file("order.csv"))) == world.revised_order()
 }
 
 test "checking the revised order finds just the waiting and blocked pairs" (seed: u64) {
-  (catalog, order, room) = worlds.inputs_of(World.to_plan(seed))
+  world = World.to_plan(seed)
+  (catalog, order, room) = worlds.inputs_of(world)
   made = of(catalog, order, room)
-  verdict =
-    order_file.read(Sheet { name: "revised.csv", text: made.as_revised_order() }).check(catalog)
+  revised = made.as_revised_order(order_sheet(world.file("order.csv")))
+  verdict = order_file.read(order_sheet(revised)).check(catalog)
   expect verdict.ordered_pairs == order.total
   expect verdict.affected_pairs == made.totals.waiting + made.totals.blocked
   expect verdict.failed.map(each => (each.shoe, each.pairs))
@@ -43,7 +44,7 @@ test "any name that an order can have is read back from the revised order" (piec
   name = "\"{pieces.map(piece => "{piece.text}").join("")}\""
   text = "pairs,style,factory,scale,size,width\n7,{name},{name},{name},{name},{name}"
   order = order_file.read(Sheet { name: "order.csv", text }) catch sheets.BadInput(_) { return }
-  revised = of(Catalog {}, order, none).as_revised_order()
+  revised = of(Catalog {}, order, none).as_revised_order(order_sheet(text))
   expect order_file.read(Sheet { name: "revised.csv", text: revised }).shoes == order.shoes
 }
 
@@ -90,5 +91,5 @@ test "in any layout, only the factories of moved shoes are revised" (seed: u64, 
 
   (catalog, order, room) =
     worlds.inputs_from(world, name => if name == "order.csv" { text } else { world.file(name) })
-  expect of(catalog, order, room).as_revised_order() == expected
+  expect of(catalog, order, room).as_revised_order(order_sheet(text)) == expected
 }

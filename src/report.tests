@@ -75,9 +75,8 @@ test "a damaged file is refused or checked, and never crashes the checker" (
     return
   }
 
-  order = order_file.read(damaged(world, "order.csv", file, position, byte)) catch BadInput(_) {
-    return
-  }
+  sheet = damaged(world, "order.csv", file, position, byte)
+  order = order_file.read(sheet) catch BadInput(_) { return }
 
   found = of(catalog, order)
   expect found.failures.is_empty() == (found.affected_pairs == 0)
@@ -88,5 +87,6 @@ test "a damaged file is refused or checked, and never crashes the checker" (
   made = plan.of(catalog, order, none)
   expect made.totals.ready == found.ordered_pairs - found.affected_pairs
   expect made.as_text().lines().size == made.transfers.size + made.purchases.size + 1
-  expect made.as_revised_order().lines().size == order.shoes.size + 1
+  expect made.as_revised_order(sheet).lines().size
+    == sheet.text.lines().count(line => not line.is_blank())
 }

@@ -17,14 +17,17 @@ pub data BadInput { file: Text, line: Int, message: Text }
 
 // Passes each row to `handle`. Columns are found by name, and those that T lacks are ignored.
 pub fn Sheet.each_row<T: csv.Csv + Owned>(self, handle: fn(T) fails Mistake) {
+  _ = @each_row_with_cells<T>((record, _) => handle(record))
+}
+
+// Also passes all of the row's cells as they were written, and returns the header's.
+pub fn Sheet.each_row_with_cells<T: csv.Csv + Owned>(
+  self,
+  handle: fn(T, [Text]) fails Mistake,
+) -> List<Text> {
   var reader = csv.reader(@text, ',')
   {
-    header: List<Text> = if next_filled_row(edit reader) {
-      reader.row.map(name => unicode.trim(name).lower_ascii())
-    } else {
-      []
-    }
-
+    header: List<Text> = if next_filled_row(edit reader) { reader.row } else { [] }
     columns = csv.column_names<T>()
     places = columns.map(column => place_of(column, header))
     while next_filled_row(edit reader) {
@@ -32,8 +35,11 @@ pub fn Sheet.each_row<T: csv.Csv + Owned>(self, handle: fn(T) fails Mistake) {
         fail Mistake { message: "a row has a different number of cells than the header" }
       }
 
-      handle(record_of<T>(columns, places.map(at => "{unicode.trim(reader.row[at])}")))
+      cells = places.map(at => "{unicode.trim(reader.row[at])}")
+      handle(record_of<T>(columns, cells), reader.row)
     }
+
+    header
   } catch failure {
     line = reader.line
     fail match failure {
@@ -73,9 +79,16 @@ fn looks_like_dittos(cell: Str) -> Bool {
 }
 
 fn place_of(column: Text, header: [Text]) -> Int {
-  place = header.find(column) else fail Mistake { message: "there's no column {column}" }
-  if header[place + 1..].has(column) { fail Mistake { message: "two columns have the same name" } }
+  place = find_column(column, header) else fail Mistake { message: "there's no column {column}" }
+  if find_column(column, header[place + 1..]) is not none {
+    fail Mistake { message: "two columns have the same name" }
+  }
+
   place
+}
+
+pub fn find_column(column: Str, header: [Text]) -> Size? {
+  header.find_where(name => unicode.trim(name).lower_ascii() == column)
 }
 
 // The csv module only decodes what it has read, so the cells go back through a file of one row.

@@ -1,4 +1,7 @@
 // These tests run the real main on a simulated machine that holds the example's files.
+import file_details
+import io
+import sim
 import server/scenarios { CommandResult, read_file, run_command, start_command, write_file }
 import ./example
 
@@ -707,5 +710,53 @@ test "the revised order has the order's own header, lines and columns" with scen
 
         """,
     }
+  })
+}
+
+// Writes the example's catalog with another cavity for SOLE-9, and another least gap in it.
+fn write_version(folder: Str, cavity: Str, least_gap: Str) {
+  for (name, bytes) in example.catalog_files_by_name {
+    text = bytes.utf8_lossy()
+      .replace("cavity_length,279.5", "cavity_length,{cavity}")
+      .replace("last,length,0,6", "last,length,{least_gap},6")
+    write_file("{folder}/{name}", text)
+  }
+}
+
+// US 9.5 fits in neither version, but would with the old dimensions and the new fits.
+fn with_two_versions(scene: fn()) {
+  with_example(() => {
+    write_version("old", "281.0", "1")
+    write_version("new", "279.5", "-1")
+    write_order(["Trail,Porto,US,9.5,D,100"])
+    scene()
+  })
+}
+
+fn switch_link(link: Path, to: Path) {
+  io.remove(link)
+  file_details.make_symlink(to, link)
+}
+
+const catalog_changed = CommandResult {
+  exit_code: 2,
+  stderr: "shoeparts: current: the catalog changed while it was being read\n",
+}
+
+test "a link that's switched during a check never passes a shoe that fails in both" with scenarios {
+  with_two_versions(() => {
+    for operation in 1..1000 {
+      switch_link("current", "old")
+      (outcome, switched) = sim.pause_at_file_operation(
+        operation,
+        1m,
+        () => run_command("check current order.csv"),
+        _ => switch_link("current", "new"),
+      )
+      expect outcome == catalog_changed or outcome.stdout.ends_with("Affected: 100 of 100 pairs\n")
+      if switched is none { return }
+    }
+
+    panic("the check never ended")
   })
 }

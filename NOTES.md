@@ -24,6 +24,7 @@ None.
     its move. Every size in it, ordered or not, is short where it was and can be built where it
     goes.
 14. The revised order's cells differ from the order's only in moved shoes' factories.
+15. An answer comes from just one version of the catalog, as far as a change can be noticed.
 
 ## Other rules
 - A conversion is never read backward, or chained through a third scale. Tables round, so either
@@ -69,6 +70,8 @@ None.
   alone counts as a line break there.
 - A catalog file that's a link to somewhere outside the catalog's folder is refused. The folder
   itself may be a link.
+- A catalog file that's saved again, or touched, while the catalog is read counts as a change, even
+  if its text is the same. Other files in the folder don't count. The run isn't tried again.
 - A line of `expand` has the status `ok`, `not_used` (an optional position with no part),
   `missing_part` or `several_parts`. A shoe whose style, size or width can't be resolved gets one
   line, `unresolved`. A cell that a spreadsheet would run as a formula gets a `'` before it.

@@ -82,6 +82,15 @@ with a line break or a comma, spaces aside. That's how CSV reads two lone `"` th
 ditto marks, and the lines between them would be lost. Other stray quotes can still swallow lines
 with no warning, as `"rush` on one line and `6"` on a later one do.
 
+If the catalog is replaced during a run, each command either answers from just one version, or exits
+with 2 and says that the catalog changed. It goes by each file's identity, size and times, from just
+before it reads the first until it has read the last. So it can't notice:
+- A catalog that's half replaced or half written, and stays so for all that time, as when a copy has
+  stalled. To be safe, prepare the new one in its own folder, and then switch a link to it.
+- A file that's rewritten in place and keeps its size and times, as it may within one tick of the
+  disk's clock, or on a network disk that reports them late.
+- An order or a room file that was meant for another version of the catalog.
+
 A fit that fails is a *shared mold mismatch* if either part's mold serves more than one size or
 width in that position of the style. Only the fits in fits.csv are tested, so **a style with no fits
 passes without any being tested,** and with no warning. NOTES.md has the finer rules.
@@ -155,6 +164,8 @@ at least one size and width, and a fit names positions of its style.
 - Reading the command line and the files, accepting good input and refusing bad, and the exit codes
   2 and 3. That includes keeping the order's lines in sequence, which sets the shoes' turns in
   `plan`.
+- That an answer comes from one version of the catalog. The tests replace it in five ways, before
+  each file operation of each command.
 - That the program never crashes.
 - The details under a range: their words, their sizes, and what those convert to. So the right part
   or tool, or what a shared mold serves, is proved to be found, but only tested to be printed.
@@ -169,6 +180,6 @@ at least one size and width, and a fit names positions of its style.
 
 On random files with every kind of fault, the tests compare the whole text report, every cell of
 `expand` and both forms of the plan with a plain model's. They also read the catalog and the order
-in other layouts and with stray spaces, and feed the checker and the planner damaged files. The
+in other layouts and with stray spaces or ditto marks, and feed the checker and the planner damaged files. The
 built program is made to check an order of 120,000 lines, and to check and plan one of 150,000 in
 3,000 styles, with and without half sizes that nobody ordered.

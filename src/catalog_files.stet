@@ -11,6 +11,12 @@ import ./positions { Position, Row }
 import ./sheets { BadInput, Mistake, Name, Sheet }
 import ./sizes { Lookup, Rank, Scale }
 
+// The files that `read` opens.
+pub const file_names: List<Text> = [
+  "sizes.csv", "conversions.csv", "parts.csv", "dimensions.csv", "factories.csv", "styles.csv",
+  "parts_lists.csv", "fits.csv",
+]
+
 // Each file may refer to the ones before it.
 pub fn read<E>(open: fn(Str) -> Sheet fails E) -> Catalog fails E | BadInput {
   var catalog = Catalog {}

@@ -1,10 +1,9 @@
-// The command line. This is the only module that reads files or prints.
+// The command line. Only this module prints, and only it and versions.stet read files.
 import cli
 import io
 import json
 import system
 import ./catalog { Catalog }
-import ./catalog_files
 import ./expansion
 import ./order_file
 import ./orders { Order }
@@ -12,6 +11,7 @@ import ./plan
 import ./report
 import ./room_file { Room }
 import ./sheets { BadInput, Sheet }
+import ./versions { CatalogChanged }
 
 // Checks that every ordered size and width of a shoe can be built.
 data Options { command: Command }
@@ -45,8 +45,7 @@ table Exit       | code: u8 {
 
 // The order comes with its file, which may be a pipe and so can't be opened again to revise it.
 fn read_inputs(catalog_folder: cli.File, order: cli.File) -> (Catalog, Order, Sheet) {
-  folder = catalog_folder.path()
-  catalog = catalog_files.read(name => Sheet { name, text: io.read_text("{folder}/{name}") })
+  catalog = versions.read_catalog(catalog_folder.path())
   order_sheet = Sheet { name: order.text(), text: io.read_text(order.path()) }
   (catalog, order_file.read(order_sheet), order_sheet)
 }
@@ -183,6 +182,8 @@ fn main() -> u8 {
   (output, exit) = run(options.command) catch failure {
     return match failure {
       BadInput(e) => complain(:bad_input, "{e.file}:{e.line}: {e.message}")
+      CatalogChanged(e) =>
+        complain(:bad_input, "{e.folder}: the catalog changed while it was being read")
       io.Error(e) => complain(:bad_input, e.unquoted())
     }
   }

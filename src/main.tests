@@ -805,6 +805,8 @@ test "however a catalog is replaced, a command answers from one version or says 
     add_line("new/parts.csv", "HEEL,MOLD-H,")
     add_line("new/dimensions.csv", "HEEL,height,20")
     add_line("new/parts_lists.csv", "Trail,shank,9.5,9.5,D,HEEL")
+    add_line("new/factories.csv", "Leon,MOLD-10;LAST-10-D")
+    write_order(["Trail,Porto,US,9.5,D,100", "Trail,Leon,US,10,D,7"])
     if way is :inner_link {
       io.make_folders("current")
       for name in catalog_names { switch_link("current/{name}", "data/{name}") }

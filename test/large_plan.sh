@@ -76,19 +76,30 @@ expect freed "$(awk '/^Get/ { sum += $NF } END { print sum }' output)" $((styles
 
 run plan catalog order.csv --room room.csv --revised
 mv output revised.csv
+expect "revised cells" "$(cut -d, -f1,3- revised.csv | cksum)" "$(cut -d, -f1,3- order.csv | cksum)"
+expect "revised factories" "$(paste order.csv revised.csv | awk '$1 != $2 { n++ } END { print n }')" $((moved / 10))
 run check catalog revised.csv
 expect "revised order" "$(last_line)" "Affected: $((styles * 300 - moved)) of $((styles * 500)) pairs"
 
-# Half sizes that nobody ordered break no range, so they change neither the plan nor the report.
 for command in plan check; do
   run $command catalog order.csv
   mv output $command.whole
 done
 
+# Half sizes that nobody ordered have no last, so they couldn't move, and don't lack tooling there.
 awk 'BEGIN {
   printf "scale,sizes\nUS,0"
   for (size = 1; size < 25; size++) printf ";%d.5;%d", size - 1, size
 }' > catalog/sizes.csv
+
+run plan catalog order.csv
+expect "single moves" "$(grep -c '^Move .*, US 1[0-9], 10 pairs: ' output)" $((styles * 20))
+run check catalog order.csv
+expect "single failures" "$(grep -c '^  US [0-9]*, 10 pairs: missing tooling (last)$' output)" $((styles * 28))
+
+# Once each has the last of the size below it, they change neither the plan nor the report.
+awk -F, -v OFS=, '$2 == "last" { $4 = $4 ".5" } 1' catalog/parts_lists.csv > rows
+mv rows catalog/parts_lists.csv
 
 for command in plan check; do
   run $command catalog order.csv

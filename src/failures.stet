@@ -108,7 +108,6 @@ fn bridges_of(catalog: Catalog, topic: Topic, labels: [Text], pairs: [Int]) -> S
   var bridges = Set<Rank>(), is_open = false
   last = pairs.find_last_where(count => count > 0) else return bridges
   for size in 0..last {
-    invariant every bridge in bridges { is_justified_at(catalog, topic, bridge) }
     invariant is_open or is_cut_off(catalog, topic, pairs, size - 1)
     invariant every done in 0..size {
       pairs[done] > 0 or bridges.has(done) or is_cut_off(catalog, topic, pairs, done)

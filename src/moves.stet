@@ -173,7 +173,6 @@ fn pairs_tooled(tooling: Tooling, shoes: [AssessedShoe]) -> Int {
 pub fn is_movable(catalog: Catalog, shoe: Shoe, to: Text) -> Bool {
   claim result == routing.could_move(catalog, shoe, to)
 
-  proof shortage.only_tools_matter(catalog, shoe, to)
   :short(tools) = standings.of(catalog, shoe) else return false
   catalog.factories.get(to) is some(tooling) and has_all(tooling, tools)
 }

@@ -39,11 +39,7 @@ fn rows_of(written: WrittenOrder, planned: [PlannedShoe]) -> List<List<Text>> {
 
   destinations = destinations_of(planned)
   var rows: List<List<Text>> = [written.header]
-  for at, line in written.lines {
-    invariant rows.size == at + 1 and every done in 0..at {
-      is_revision(planned, written.lines[done], written.factory_column, rows[done + 1])
-    }
-
+  for line in written.lines {
     var cells = copy line.cells
     if line.pairs > 0 and destinations.get(line.shoe) is some(to) {
       cells[written.factory_column] = to

@@ -144,7 +144,6 @@ proof fn whole_run_cannot_grow(
   claim not could_grow(catalog, order, made)
 
   if topic.stray_size is none and catalog.scales.get(topic.scale) is some(scale) {
-    sizes.labels_have_their_ranks(scale)
     prove scale.labels.find(made.first_size) == range.first
     prove scale.labels.find(made.last_size) == range.last
     prove every key, label in scale.labels {

@@ -57,6 +57,8 @@ None.
 - A range is in the scale of the order, and is for one style, factory and width. Any size without
   the failure ends it, ordered or not, even one that has other faults. The same failure is the same
   kind of fault in the same position or fit. A size that isn't in its scale stands alone.
+- A size that wasn't ordered may have other faults as well as a range's own, and those aren't
+  reported.
 - A detail under a range ends at any size, ordered or not, that would have other words. What a size
   is built as isn't part of those words.
 - What a shared mold serves is given for each width, ordered or not, as in `US 8 in B; US 9 in D,

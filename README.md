@@ -167,8 +167,9 @@ at least one size and width, and a fit names positions of its style.
 - That an answer comes from one version of the catalog. The tests replace it in five ways, before
   each file operation of each command.
 - That the program never crashes.
-- The details under a range: their words, their sizes, and what those convert to. So the right part
-  or tool, or what a shared mold serves, is proved to be found, but only tested to be printed.
+- The details under a range: their words, their sizes, that those words are true of each size that
+  they run over, and what the sizes convert to. So the right part or tool, or what a shared mold
+  serves, is proved to be found, but only tested to be printed.
 - The sequence of the ranges, and all of the text report, even that it shows every range and the
   totals.
 - `expand`'s CSV, its `built_size` and `pairs`, and that it goes through every shoe.

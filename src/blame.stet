@@ -1,5 +1,5 @@
 // What it means for a fault to be true of a shoe, down to the position, parts and tools that it
-// names. None of this runs. The code in faults.stet is proved against it.
+// names. None of these functions runs. The code in faults.stet is proved against them.
 import ./buildable { is_built_as, is_filled, is_met, is_tooled }
 import ./catalog { Catalog, Shoe, Style }
 import ./faults { Fault, Joint }

@@ -30,7 +30,8 @@ output was lost.
 A range begins and ends at ordered sizes. It runs over a size that wasn't ordered for its style,
 factory, width and scale only if that size would have the same failure. So `US 10 to 12` is true of
 10.5 and 11.5, even if only whole sizes were ordered. A detail runs over such a size only if it
-would have the same words. That size adds no pairs, detail or "built as".
+would have the same words. That size adds no pairs, detail or "built as", though it takes about as
+long to check as one that was ordered.
 
 ## Planning
     shoeparts plan CATALOG ORDER [--room FILE] [--revised]

@@ -1,16 +1,15 @@
 // These tests run the real main on a simulated machine that holds the example's files.
 import server/scenarios { CommandResult, run_command, start_command, write_file }
-import ./commands/scenes { add_line, example_report, write_order, write_room }
-import ./example
+import ./commands/catalogs {
+  all_lasts, all_tools, half_sizes, leon, three_molds, whole_sizes, with_catalog,
+}
+import ./commands/scenes {
+  add_line, example_report, with_example, write_order, write_room, write_whole_sizes,
+}
 
-const example_order: [u8] = embed "../example/order.csv"
-
-pub fn with_example(scene: fn()) {
-  scenarios.run(main, autostart: false, files: [("catalog/notes.txt", "")], () => {
-    for (name, bytes) in example.catalog_files_by_name { write_file("catalog/{name}", bytes) }
-    write_file("order.csv", example_order)
-    scene()
-  })
+// Runs the scene on a simulated machine that has main installed, and a folder for the catalog.
+pub fn with_machine(scene: fn()) {
+  scenarios.run(main, autostart: false, files: [("catalog/notes.txt", "")], scene)
 }
 
 test "check reports the example's failures, and exits with 1" with scenarios {
@@ -132,51 +131,8 @@ test "output that's lost to a closed pipe exits with 3, quietly" with scenarios 
   })
 }
 
-// The catalog of the cases that came with `plan`, apart from its factories.
-const plan_catalog: List<(Text, List<Text>)> = [
-  ("sizes.csv", ["scale,sizes", "US,8;9;10;11;12", "EU,41;42;43;44"]),
-  (
-    "conversions.csv",
-    ["from_scale,from_size,to_scale,to_size", "EU,41,US,8", "EU,42,US,9", "EU,43,US,10"],
-  ),
-  ("styles.csv", ["style,scale,widths,required,optional", "Trail,US,D;2E,last;outsole,"]),
-  (
-    "parts_lists.csv",
-    [
-      "style,position,first_size,last_size,widths,part", "Trail,last,8,8,*,LAST-8",
-      "Trail,last,9,9,*,LAST-9", "Trail,last,10,10,*,LAST-10", "Trail,last,11,11,*,LAST-11",
-      "Trail,last,12,12,D,LAST-12", "Trail,outsole,8,9,*,SOLE-8", "Trail,outsole,10,12,*,SOLE-10",
-    ],
-  ),
-  (
-    "parts.csv",
-    [
-      "part,mold,other_tools", "LAST-8,,LAST-8", "LAST-9,,LAST-9", "LAST-10,,LAST-10",
-      "LAST-11,,LAST-11", "LAST-12,,LAST-12", "SOLE-8,MOLD-8,", "SOLE-10,MOLD-10,",
-    ],
-  ),
-  ("dimensions.csv", ["part,dimension,mm"]),
-  (
-    "fits.csv",
-    ["style,fit,first_position,first_dimension,second_position,second_dimension,min_mm,max_mm"],
-  ),
-]
-
-const leon = "Leon,MOLD-8;LAST-8;LAST-9"
-const all_tools = "MOLD-8;MOLD-10;LAST-8;LAST-9;LAST-10;LAST-11;LAST-12"
-
-fn with_factories(factories: [Text], scene: fn()) { with_catalog(plan_catalog, factories, scene) }
-
-fn with_catalog(files: [(Text, List<Text>)], factories: [Text], scene: fn()) {
-  with_example(() => {
-    for (name, lines) in files { write_file("catalog/{name}", lines.join("\n")) }
-    write_file("catalog/factories.csv", "factory,tools\n{factories.join("\n")}")
-    scene()
-  })
-}
-
 test "plan moves short shoes in ranges, and exits with 1 if any are blocked" with scenarios {
-  with_factories([leon, "Porto,{all_tools}"], () => {
+  with_catalog(whole_sizes([leon, "Porto,{all_tools}"]), () => {
     write_order([
       "Trail,Leon,US,9,D,950", "Trail,Leon,US,11,D,400", "Trail,Leon,EU,43,2E,1",
       "Trail,Leon,US,10,D,500", "Trail,Leon,US,10,D,300", "Trail,Leon,US,12,2E,30",
@@ -195,56 +151,52 @@ test "plan moves short shoes in ranges, and exits with 1 if any are blocked" wit
 }
 
 test "plan keeps a style together, and exits with 0 if all can then be built" with scenarios {
-  with_factories(
-    [
-      leon,
-      "Hanoi,MOLD-10;LAST-10",
-      "Porto,MOLD-10;LAST-10;LAST-11",
-      "Chennai,MOLD-10;LAST-10;LAST-11",
-      "Dhaka,MOLD-10;LAST-12",
-    ],
-    () => {
-      write_order(["Trail,Leon,US,10,D,100", "Trail,Leon,US,11,D,60", "Trail,Leon,US,12,D,24"])
-      expect run_command("plan catalog order.csv") == CommandResult {
-        stdout: """
-          Move Trail, width D, US 10 to 11, 160 pairs: Leon to Porto
-          Move Trail, width D, US 12, 24 pairs: Leon to Dhaka
-          Of 184 pairs: 0 ready, 184 moved, 0 waiting, 0 blocked
+  rows = whole_sizes([
+    leon,
+    "Hanoi,MOLD-10;LAST-10",
+    "Porto,MOLD-10;LAST-10;LAST-11",
+    "Chennai,MOLD-10;LAST-10;LAST-11",
+    "Dhaka,MOLD-10;LAST-12",
+  ])
+  with_catalog(rows, () => {
+    write_order(["Trail,Leon,US,10,D,100", "Trail,Leon,US,11,D,60", "Trail,Leon,US,12,D,24"])
+    expect run_command("plan catalog order.csv") == CommandResult {
+      stdout: """
+        Move Trail, width D, US 10 to 11, 160 pairs: Leon to Porto
+        Move Trail, width D, US 12, 24 pairs: Leon to Dhaka
+        Of 184 pairs: 0 ready, 184 moved, 0 waiting, 0 blocked
 
-          """,
-      }
-    },
-  )
+        """,
+    }
+  })
 }
 
 test "plan fills only the room that's given, and lists tools for the rest" with scenarios {
-  with_factories(
-    [leon, "Porto,{all_tools}", "Hanoi,MOLD-10;LAST-10", "Chennai,{all_tools}"],
-    () => {
-      write_order([
-        "Trail,Leon,US,8,D,40", "Trail,Leon,US,11,D,100", "Trail,Leon,US,12,D,80",
-        "Trail,Leon,US,10,D,50", "Trail,Leon,US,10,2E,30", "Trail,Leon,US,11,2E,1",
-        "Trail,Leon,US,12,2E,6",
-      ])
-      write_room(["Hanoi,30", "Porto,150"])
-      expect run_command("plan catalog order.csv --room room.csv") == CommandResult {
-        exit_code: 1,
-        stdout: """
-          Move Trail, width D, US 10 to 11, 150 pairs: Leon to Porto
-          Move Trail, width 2E, US 10, 30 pairs: Leon to Hanoi
-          Get MOLD-10 for Leon: needed by 81 pairs, frees 0
-          Get LAST-12 for Leon: needed by 80 pairs, frees 80
-          Get LAST-11 for Leon: needed by 1 pair, frees 1
-          Of 307 pairs: 40 ready, 180 moved, 81 waiting, 6 blocked
+  rows = whole_sizes([leon, "Porto,{all_tools}", "Hanoi,MOLD-10;LAST-10", "Chennai,{all_tools}"])
+  with_catalog(rows, () => {
+    write_order([
+      "Trail,Leon,US,8,D,40", "Trail,Leon,US,11,D,100", "Trail,Leon,US,12,D,80",
+      "Trail,Leon,US,10,D,50", "Trail,Leon,US,10,2E,30", "Trail,Leon,US,11,2E,1",
+      "Trail,Leon,US,12,2E,6",
+    ])
+    write_room(["Hanoi,30", "Porto,150"])
+    expect run_command("plan catalog order.csv --room room.csv") == CommandResult {
+      exit_code: 1,
+      stdout: """
+        Move Trail, width D, US 10 to 11, 150 pairs: Leon to Porto
+        Move Trail, width 2E, US 10, 30 pairs: Leon to Hanoi
+        Get MOLD-10 for Leon: needed by 81 pairs, frees 0
+        Get LAST-12 for Leon: needed by 80 pairs, frees 80
+        Get LAST-11 for Leon: needed by 1 pair, frees 1
+        Of 307 pairs: 40 ready, 180 moved, 81 waiting, 6 blocked
 
-          """,
-      }
-    },
-  )
+        """,
+    }
+  })
 }
 
 test "with no room anywhere, plan lists the most needed tools first" with scenarios {
-  with_factories([leon, "Hanoi,MOLD-10;LAST-8;LAST-10"], () => {
+  with_catalog(whole_sizes([leon, "Hanoi,MOLD-10;LAST-8;LAST-10"]), () => {
     write_order([
       "Trail,Hanoi,US,8,D,120", "Trail,Leon,US,10,D,180", "Trail,Leon,US,11,D,120",
       "Trail,Leon,US,12,D,120", "Trail,Leon,US,12,2E,500", "Trail,Hanoi,US,11,D,1",
@@ -267,7 +219,7 @@ test "with no room anywhere, plan lists the most needed tools first" with scenar
 }
 
 test "moving pairs out makes no room" with scenarios {
-  with_factories(["Leon,MOLD-8;LAST-8", "Porto,MOLD-8;LAST-9"], () => {
+  with_catalog(whole_sizes(["Leon,MOLD-8;LAST-8", "Porto,MOLD-8;LAST-9"]), () => {
     write_order(["Trail,Leon,US,9,D,60", "Trail,Porto,US,8,D,60"])
     write_room(["Porto,60", "Leon,59"])
     expect run_command("plan catalog order.csv --room room.csv") == CommandResult {
@@ -283,7 +235,7 @@ test "moving pairs out makes no room" with scenarios {
 }
 
 test "a room file that can't be used exits with 2, and says where" with scenarios {
-  with_factories([leon, "Porto,{all_tools}"], () => {
+  with_catalog(whole_sizes([leon, "Porto,{all_tools}"]), () => {
     write_order(["Trail,Leon,US,10,D,10"])
     expect run_command("plan catalog order.csv --room room.csv")
       == CommandResult { exit_code: 2, stderr: "shoeparts: room.csv: no such file or folder\n" }
@@ -315,33 +267,31 @@ test "plan prints just its totals if there's nothing to do" with scenarios {
 }
 
 test "plan can print the revised order, with each of its lines" with scenarios {
-  with_factories(
-    [leon, "Porto,{all_tools}", "Hanoi,MOLD-10;LAST-10", "Chennai,{all_tools}"],
-    () => {
-      write_order([
-        "Trail,Leon,US,8,D,40", "Trail,Leon,US,11,D,100", "Trail,Leon,US,12,D,80",
-        "Trail,Leon,US,10,D,50", "Trail,Leon,US,10,2E,30", "Trail,Leon,US,11,2E,1",
-        "Trail,Leon,US,12,2E,6", "Trail,Leon,US,9,D,0", "Trail,Porto,US,11,D,7",
-      ])
-      write_room(["Hanoi,30", "Porto,150"])
-      expect run_command("plan catalog order.csv --room room.csv --revised") == CommandResult {
-        exit_code: 1,
-        stdout: """
-          style,factory,scale,size,width,pairs
-          Trail,Leon,US,8,D,40
-          Trail,Porto,US,11,D,100
-          Trail,Leon,US,12,D,80
-          Trail,Porto,US,10,D,50
-          Trail,Hanoi,US,10,2E,30
-          Trail,Leon,US,11,2E,1
-          Trail,Leon,US,12,2E,6
-          Trail,Leon,US,9,D,0
-          Trail,Porto,US,11,D,7
+  rows = whole_sizes([leon, "Porto,{all_tools}", "Hanoi,MOLD-10;LAST-10", "Chennai,{all_tools}"])
+  with_catalog(rows, () => {
+    write_order([
+      "Trail,Leon,US,8,D,40", "Trail,Leon,US,11,D,100", "Trail,Leon,US,12,D,80",
+      "Trail,Leon,US,10,D,50", "Trail,Leon,US,10,2E,30", "Trail,Leon,US,11,2E,1",
+      "Trail,Leon,US,12,2E,6", "Trail,Leon,US,9,D,0", "Trail,Porto,US,11,D,7",
+    ])
+    write_room(["Hanoi,30", "Porto,150"])
+    expect run_command("plan catalog order.csv --room room.csv --revised") == CommandResult {
+      exit_code: 1,
+      stdout: """
+        style,factory,scale,size,width,pairs
+        Trail,Leon,US,8,D,40
+        Trail,Porto,US,11,D,100
+        Trail,Leon,US,12,D,80
+        Trail,Porto,US,10,D,50
+        Trail,Hanoi,US,10,2E,30
+        Trail,Leon,US,11,2E,1
+        Trail,Leon,US,12,2E,6
+        Trail,Leon,US,9,D,0
+        Trail,Porto,US,11,D,7
 
-          """,
-      }
-    },
-  )
+        """,
+    }
+  })
 }
 
 test "the revised order has names as they are, and check reads them back" with scenarios {
@@ -362,51 +312,8 @@ test "the revised order has names as they are, and check reads them back" with s
   })
 }
 
-const us_sizes: List<Text> = ["8", "8.5", "9", "9.5", "10", "10.5", "11", "11.5", "12"]
-const all_lasts: Text = us_sizes.map(size => "LAST-{size}").join(";")
-
-// Trail has a last for each half size, and Porto has every tool.
-fn with_half_sizes(tools_at_leon: Str, scene: fn()) {
-  files: List<(Text, List<Text>)> = [
-    ("sizes.csv", ["scale,sizes", "US,{us_sizes.join(";")}", "EU,42;43;44;45"]),
-    (
-      "conversions.csv",
-      [
-        "from_scale,from_size,to_scale,to_size", "EU,42,US,9", "EU,43,US,10", "EU,44,US,11",
-        "EU,45,US,12",
-      ],
-    ),
-    (
-      "parts_lists.csv",
-      ["style,position,first_size,last_size,widths,part"]
-        + us_sizes.map(size => "Trail,last,{size},{size},*,LAST-{size}")
-        + ["Trail,outsole,8,9.5,*,SOLE-8", "Trail,outsole,10,12,*,SOLE-10"],
-    ),
-    (
-      "parts.csv",
-      ["part,mold,other_tools"]
-        + us_sizes.map(size => "LAST-{size},,LAST-{size}")
-        + ["SOLE-8,MOLD-8,", "SOLE-10,MOLD-10,"],
-    ),
-  ]
-
-  // These files take the place of those with the same names.
-  with_catalog(
-    plan_catalog + files,
-    ["Leon,{tools_at_leon}", "Porto,MOLD-8;MOLD-10;{all_lasts}"],
-    scene,
-  )
-}
-
-fn write_whole_sizes() {
-  write_order([
-    "Trail,Leon,US,8,D,60", "Trail,Leon,US,9,D,120", "Trail,Leon,US,10,D,240",
-    "Trail,Leon,US,11,D,120", "Trail,Leon,US,12,D,60",
-  ])
-}
-
 test "one missing mold is one failure in an order of whole sizes" with scenarios {
-  with_half_sizes("MOLD-8;{all_lasts}", () => {
+  with_catalog(half_sizes("MOLD-8;{all_lasts}"), () => {
     write_whole_sizes()
     expect run_command("check catalog order.csv") == CommandResult {
       exit_code: 1,
@@ -423,7 +330,7 @@ test "one missing mold is one failure in an order of whole sizes" with scenarios
 }
 
 test "an ordered size that passes ends a range, and a line of 0 pairs doesn't" with scenarios {
-  with_half_sizes("MOLD-8;MOLD-10;LAST-9.5;LAST-10;LAST-10.5", () => {
+  with_catalog(half_sizes("MOLD-8;MOLD-10;LAST-9.5;LAST-10;LAST-10.5"), () => {
     write_order([
       "Trail,Leon,US,12,D,12", "Trail,Leon,US,8,D,60", "Trail,Leon,US,8.5,D,0",
       "Trail,Leon,US,9,D,120", "Trail,Leon,US,10,D,240", "Trail,Leon,US,11,D,36",
@@ -447,7 +354,7 @@ test "an ordered size that passes ends a range, and a line of 0 pairs doesn't" w
 }
 
 test "ranges and details run on over sizes of another width or factory" with scenarios {
-  with_half_sizes(all_lasts, () => {
+  with_catalog(half_sizes(all_lasts), () => {
     write_order([
       "Trail,Leon,US,8,D,10", "Trail,Leon,US,9,D,20", "Trail,Leon,US,10,D,30",
       "Trail,Leon,US,11.5,D,40", "Trail,Leon,US,11,2E,5", "Trail,Porto,US,10.5,D,7",
@@ -475,7 +382,7 @@ test "ranges and details run on over sizes of another width or factory" with sce
 }
 
 test "a size that wasn't ordered adds nothing to the built sizes in the JSON" with scenarios {
-  with_half_sizes("MOLD-8;{all_lasts}", () => {
+  with_catalog(half_sizes("MOLD-8;{all_lasts}"), () => {
     write_order(["Trail,Leon,EU,42,D,100", "Trail,Leon,EU,43,D,150", "Trail,Leon,EU,45,D,50"])
     expect run_command("check catalog order.csv --json") == CommandResult {
       exit_code: 1,
@@ -490,7 +397,7 @@ test "a size that wasn't ordered adds nothing to the built sizes in the JSON" wi
 }
 
 test "plan moves an order of whole sizes in one line" with scenarios {
-  with_half_sizes("MOLD-8;{all_lasts}", () => {
+  with_catalog(half_sizes("MOLD-8;{all_lasts}"), () => {
     write_whole_sizes()
     expect run_command("plan catalog order.csv") == CommandResult {
       stdout: """
@@ -503,7 +410,7 @@ test "plan moves an order of whole sizes in one line" with scenarios {
 }
 
 test "a size that waits ends a range of moves" with scenarios {
-  with_half_sizes(all_lasts, () => {
+  with_catalog(half_sizes(all_lasts), () => {
     write_order([
       "Trail,Leon,US,12,D,10", "Trail,Leon,US,11,D,20", "Trail,Leon,US,10,D,500",
       "Trail,Leon,US,9,D,30", "Trail,Leon,US,8,D,40",
@@ -522,29 +429,8 @@ test "a size that waits ends a range of moves" with scenarios {
   })
 }
 
-const sole_rows: List<Text> = [
-  "style,position,first_size,last_size,widths,part", "Trail,outsole,8,8.5,*,SOLE-8",
-  "Trail,outsole,9,9.5,*,SOLE-9", "Trail,outsole,10,11,*,SOLE-10",
-]
-
-// Trail has only an outsole, from one of three molds, and Porto has them all.
-fn with_three_molds(tools_at_leon: Str, scene: fn()) {
-  files: List<(Text, List<Text>)> = [
-    ("sizes.csv", ["scale,sizes", "US,8;8.5;9;9.5;10;10.5;11", "EU,41;42;43;44;45"]),
-    ("conversions.csv", ["from_scale,from_size,to_scale,to_size", "EU,42,US,9"]),
-    ("styles.csv", ["style,scale,widths,required,optional", "Trail,US,D,outsole,"]),
-    ("parts_lists.csv", sole_rows),
-    (
-      "parts.csv",
-      ["part,mold,other_tools", "SOLE-8,MOLD-8,", "SOLE-9,MOLD-9,", "SOLE-10,MOLD-10,"],
-    ),
-  ]
-
-  with_catalog(plan_catalog + files, ["Leon,{tools_at_leon}", "Porto,MOLD-8;MOLD-9;MOLD-10"], scene)
-}
-
 test "a range doesn't run over a size that could be built" with scenarios {
-  with_three_molds("MOLD-9", () => {
+  with_catalog(three_molds("MOLD-9"), () => {
     write_order(["Trail,Leon,US,8,D,60", "Trail,Leon,US,10,D,120", "Trail,Leon,EU,42,D,500"])
     expect run_command("check catalog order.csv") == CommandResult {
       exit_code: 1,
@@ -563,8 +449,9 @@ test "a range doesn't run over a size that could be built" with scenarios {
 }
 
 test "a detail doesn't run over a size that would have other words" with scenarios {
-  with_three_molds("MOLD-10", () => {
-    write_file("catalog/parts_lists.csv", sole_rows.join("\n").replace("SOLE-10", "SOLE-8"))
+  var rows = three_molds("MOLD-10")
+  rows.parts_lists[2] = "Trail,outsole,10,11,*,SOLE-8"
+  with_catalog(rows, () => {
     write_order(["Trail,Leon,US,8,D,10", "Trail,Leon,US,10,D,20", "Trail,Leon,US,11,D,30"])
     expect run_command("check catalog order.csv") == CommandResult {
       exit_code: 1,
@@ -582,11 +469,9 @@ test "a detail doesn't run over a size that would have other words" with scenari
 }
 
 test "a range doesn't run over a size that would have only another fault" with scenarios {
-  with_three_molds("MOLD-9", () => {
-    write_file(
-      "catalog/conversions.csv",
-      "from_scale,from_size,to_scale,to_size\nEU,41,US,8\nEU,43,US,10\nEU,44,US,10.5\nEU,45,US,11",
-    )
+  var rows = three_molds("MOLD-9")
+  rows.conversions = ["EU,41,US,8", "EU,43,US,10", "EU,44,US,10.5", "EU,45,US,11"]
+  with_catalog(rows, () => {
     write_order(["Trail,Leon,EU,41,D,10", "Trail,Leon,EU,43,D,20", "Trail,Leon,EU,45,D,30"])
     expect run_command("check catalog order.csv --json") == CommandResult {
       exit_code: 1,
@@ -605,7 +490,7 @@ test "a range doesn't run over a size that would have only another fault" with s
 }
 
 test "a range of moves doesn't run over a size that could stay" with scenarios {
-  with_three_molds("MOLD-9", () => {
+  with_catalog(three_molds("MOLD-9"), () => {
     write_order([
       "Trail,Leon,US,8,D,60", "Trail,Leon,US,10,D,120", "Trail,Leon,EU,42,D,500",
       "Trail,Leon,US,11,D,30",
@@ -622,8 +507,9 @@ test "a range of moves doesn't run over a size that could stay" with scenarios {
 }
 
 test "a range of moves doesn't run over a size that couldn't be built there" with scenarios {
-  with_three_molds("DIE-1", () => {
-    write_file("catalog/factories.csv", "factory,tools\nLeon,DIE-1\nPorto,MOLD-8;MOLD-10")
+  var rows = three_molds("DIE-1")
+  rows.factories[1] = "Porto,MOLD-8;MOLD-10"
+  with_catalog(rows, () => {
     write_order(["Trail,Leon,US,8,D,60", "Trail,Leon,US,10,D,120"])
     expect run_command("plan catalog order.csv") == CommandResult {
       stdout: """
@@ -640,7 +526,7 @@ const ditto_complaint =
   `a cell of several lines begins with a line break or a comma (is a lone " used as a ditto mark?)`
 
 test "ditto marks that would swallow a line of the order are refused" with scenarios {
-  with_three_molds("MOLD-9", () => {
+  with_catalog(three_molds("MOLD-9"), () => {
     write_file(
       "order.csv",
       "style,factory,scale,size,width,pairs,note\nTrail,Leon,US,9,D,100,rush\n"
@@ -652,7 +538,7 @@ test "ditto marks that would swallow a line of the order are refused" with scena
 }
 
 test "ditto marks that would swallow a line of the catalog are refused" with scenarios {
-  with_three_molds("MOLD-9", () => {
+  with_catalog(three_molds("MOLD-9"), () => {
     lines: List<Text> = [
       "style,position,by,first_size,last_size,widths,part",
       "Trail,outsole,design,8,8.5,*,SOLE-8",
@@ -667,7 +553,7 @@ test "ditto marks that would swallow a line of the catalog are refused" with sce
 }
 
 test "the revised order has the order's own header, lines and columns" with scenarios {
-  with_three_molds("MOLD-9", () => {
+  with_catalog(three_molds("MOLD-9"), () => {
     write_file(
       "order.csv",
       """

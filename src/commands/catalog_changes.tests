@@ -4,8 +4,7 @@ import io
 import sim
 import server/scenarios { CommandResult, run_command, write_file }
 import ../example
-import ../main { with_example }
-import ./scenes { add_line, example_report, write_order }
+import ./scenes { add_line, example_report, with_example, write_order }
 
 // Writes the example's catalog with another cavity for SOLE-9, and another least gap in it.
 fn write_version(folder: Str, cavity: Str, least_gap: Str) {

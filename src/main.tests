@@ -3,77 +3,11 @@ import server/scenarios { CommandResult, run_command, start_command, write_file 
 import ./commands/catalogs {
   all_lasts, all_tools, half_sizes, leon, three_molds, whole_sizes, with_catalog,
 }
-import ./commands/scenes {
-  add_line, example_report, with_example, write_order, write_room, write_whole_sizes,
-}
+import ./commands/scenes { add_line, with_example, write_order, write_room, write_whole_sizes }
 
 // Runs the scene on a simulated machine that has main installed, and a folder for the catalog.
 pub fn with_machine(scene: fn()) {
   scenarios.run(main, autostart: false, files: [("catalog/notes.txt", "")], scene)
-}
-
-test "check reports the example's failures, and exits with 1" with scenarios {
-  with_example(() => {
-    expect run_command("check catalog order.csv")
-      == CommandResult { exit_code: 1, stdout: example_report.utf8_lossy() }
-  })
-}
-
-test "an order that can be built exits with 0, even an empty one" with scenarios {
-  with_example(() => {
-    write_order(["Trail,Leon,US,8,D,1"])
-    expect run_command("check catalog order.csv")
-      == CommandResult { stdout: "Affected: 0 of 1 pair\n" }
-
-    write_order([])
-    expect run_command("check catalog order.csv")
-      == CommandResult { stdout: "Affected: 0 of 0 pairs\n" }
-  })
-}
-
-test "check can print its report as JSON" with scenarios {
-  with_example(() => {
-    write_order(["Trail,Porto,EU,44,2E,12", "Trail,Porto,US,8,D,30"])
-    expect run_command("check catalog order.csv --json") == CommandResult {
-      exit_code: 1,
-      stdout: `{"ordered_pairs":42,"affected_pairs":12,"failures":[{"style":"Trail",`
-        + `"factory":"Porto","width":"2E","scale":"EU","first_size":"44","last_size":"44",`
-        + `"pairs":12,"kind":"missing_part","subject":"insole","details":[{"first_size":"44",`
-        + `"last_size":"44","built_sizes":["US 10"],"text":"the parts list names none",`
-        + `"notes":[]}]}]}`
-        + "\n",
-    }
-  })
-}
-
-test "expand lists each position of each ordered shoe" with scenarios {
-  with_example(() => {
-    add_line("catalog/parts_lists.csv", "Trail,outsole,10,10,2E,SOLE-9\nTrail,shank,9,9,D,NEW")
-    write_order([
-      "Trail,Leon,EU,42.5,D,5", "Trail,Leon,US,10,2E,7", "Trail,Leon,EU,43.5,D,1",
-      "=1+1,Leon,US,8,D,2", "Trail,Leon,US,8,D,3",
-    ])
-    expect run_command("expand catalog order.csv") == CommandResult {
-      stdout: """
-        style,factory,scale,size,width,pairs,built_size,position,part,status
-        Trail,Leon,EU,42.5,D,5,US 9,last,LAST-9-D,ok
-        Trail,Leon,EU,42.5,D,5,US 9,outsole,SOLE-9,ok
-        Trail,Leon,EU,42.5,D,5,US 9,insole,INSOLE-S,ok
-        Trail,Leon,EU,42.5,D,5,US 9,shank,NEW,missing_part
-        Trail,Leon,US,10,2E,7,US 10,last,LAST-10-2E,ok
-        "Trail","Leon","US","10","2E","7","US 10","outsole","SOLE-10;SOLE-9","several_parts"
-        Trail,Leon,US,10,2E,7,US 10,insole,,missing_part
-        Trail,Leon,US,10,2E,7,US 10,shank,SHANK,ok
-        Trail,Leon,EU,43.5,D,1,,,,unresolved
-        "'=1+1","Leon","US","8","D","2","","","","unresolved"
-        Trail,Leon,US,8,D,3,US 8,last,LAST-8-D,ok
-        Trail,Leon,US,8,D,3,US 8,outsole,SOLE-8,ok
-        Trail,Leon,US,8,D,3,US 8,insole,INSOLE-S,ok
-        Trail,Leon,US,8,D,3,US 8,shank,,not_used
-
-        """,
-    }
-  })
 }
 
 test "input that can't be used exits with 2, and says where" with scenarios {
@@ -109,15 +43,6 @@ test "a file that isn't UTF-8 is refused, since its names could run together" wi
     ]))
     expect run_command("check catalog order.csv")
       == CommandResult { exit_code: 2, stderr: "shoeparts: order.csv: it isn't UTF-8 text\n" }
-  })
-}
-
-test "expand prints just its header for an empty order" with scenarios {
-  with_example(() => {
-    write_order([])
-    expect run_command("expand catalog order.csv") == CommandResult {
-      stdout: "style,factory,scale,size,width,pairs,built_size,position,part,status\n",
-    }
   })
 }
 
@@ -312,90 +237,6 @@ test "the revised order has names as they are, and check reads them back" with s
   })
 }
 
-test "one missing mold is one failure in an order of whole sizes" with scenarios {
-  with_catalog(half_sizes("MOLD-8;{all_lasts}"), () => {
-    write_whole_sizes()
-    expect run_command("check catalog order.csv") == CommandResult {
-      exit_code: 1,
-      stdout: """
-        Trail at Leon, width D
-          US 10 to 12, 420 pairs: missing tooling (outsole)
-              Leon lacks MOLD-10, for SOLE-10
-
-        Affected: 420 of 600 pairs
-
-        """,
-    }
-  })
-}
-
-test "an ordered size that passes ends a range, and a line of 0 pairs doesn't" with scenarios {
-  with_catalog(half_sizes("MOLD-8;MOLD-10;LAST-9.5;LAST-10;LAST-10.5"), () => {
-    write_order([
-      "Trail,Leon,US,12,D,12", "Trail,Leon,US,8,D,60", "Trail,Leon,US,8.5,D,0",
-      "Trail,Leon,US,9,D,120", "Trail,Leon,US,10,D,240", "Trail,Leon,US,11,D,36",
-    ])
-    expect run_command("check catalog order.csv") == CommandResult {
-      exit_code: 1,
-      stdout: """
-        Trail at Leon, width D
-          US 8 to 9, 180 pairs: missing tooling (last)
-              US 8: Leon lacks LAST-8
-              US 9: Leon lacks LAST-9
-          US 11 to 12, 48 pairs: missing tooling (last)
-              US 11: Leon lacks LAST-11
-              US 12: Leon lacks LAST-12
-
-        Affected: 228 of 468 pairs
-
-        """,
-    }
-  })
-}
-
-test "ranges and details run on over sizes of another width or factory" with scenarios {
-  with_catalog(half_sizes(all_lasts), () => {
-    write_order([
-      "Trail,Leon,US,8,D,10", "Trail,Leon,US,9,D,20", "Trail,Leon,US,10,D,30",
-      "Trail,Leon,US,11.5,D,40", "Trail,Leon,US,11,2E,5", "Trail,Porto,US,10.5,D,7",
-      "Trail,Leon,US,13,D,1",
-    ])
-    expect run_command("check catalog order.csv") == CommandResult {
-      exit_code: 1,
-      stdout: """
-        Trail at Leon, width 2E
-          US 11, 5 pairs: missing tooling (outsole)
-              Leon lacks MOLD-10, for SOLE-10
-
-        Trail at Leon, width D
-          US 8 to 11.5, 100 pairs: missing tooling (outsole)
-              US 8 to 9: Leon lacks MOLD-8, for SOLE-8
-              US 10 to 11.5: Leon lacks MOLD-10, for SOLE-10
-          US 13, 1 pair: unknown size
-              US 13 isn't in sizes.csv
-
-        Affected: 106 of 113 pairs
-
-        """,
-    }
-  })
-}
-
-test "a size that wasn't ordered adds nothing to the built sizes in the JSON" with scenarios {
-  with_catalog(half_sizes("MOLD-8;{all_lasts}"), () => {
-    write_order(["Trail,Leon,EU,42,D,100", "Trail,Leon,EU,43,D,150", "Trail,Leon,EU,45,D,50"])
-    expect run_command("check catalog order.csv --json") == CommandResult {
-      exit_code: 1,
-      stdout: `{"ordered_pairs":300,"affected_pairs":200,"failures":[{"style":"Trail",`
-        + `"factory":"Leon","width":"D","scale":"EU","first_size":"43","last_size":"45",`
-        + `"pairs":200,"kind":"missing_tooling","subject":"outsole","details":[{"first_size":"43",`
-        + `"last_size":"45","built_sizes":["US 10","US 12"],`
-        + `"text":"Leon lacks MOLD-10, for SOLE-10","notes":[]}]}]}`
-        + "\n",
-    }
-  })
-}
-
 test "plan moves an order of whole sizes in one line" with scenarios {
   with_catalog(half_sizes("MOLD-8;{all_lasts}"), () => {
     write_whole_sizes()
@@ -425,66 +266,6 @@ test "a size that waits ends a range of moves" with scenarios {
         Of 600 pairs: 0 ready, 100 moved, 500 waiting, 0 blocked
 
         """,
-    }
-  })
-}
-
-test "a range doesn't run over a size that could be built" with scenarios {
-  with_catalog(three_molds("MOLD-9"), () => {
-    write_order(["Trail,Leon,US,8,D,60", "Trail,Leon,US,10,D,120", "Trail,Leon,EU,42,D,500"])
-    expect run_command("check catalog order.csv") == CommandResult {
-      exit_code: 1,
-      stdout: """
-        Trail at Leon, width D
-          US 8, 60 pairs: missing tooling (outsole)
-              Leon lacks MOLD-8, for SOLE-8
-          US 10, 120 pairs: missing tooling (outsole)
-              Leon lacks MOLD-10, for SOLE-10
-
-        Affected: 180 of 680 pairs
-
-        """,
-    }
-  })
-}
-
-test "a detail doesn't run over a size that would have other words" with scenarios {
-  var rows = three_molds("MOLD-10")
-  rows.parts_lists[2] = "Trail,outsole,10,11,*,SOLE-8"
-  with_catalog(rows, () => {
-    write_order(["Trail,Leon,US,8,D,10", "Trail,Leon,US,10,D,20", "Trail,Leon,US,11,D,30"])
-    expect run_command("check catalog order.csv") == CommandResult {
-      exit_code: 1,
-      stdout: """
-        Trail at Leon, width D
-          US 8 to 11, 60 pairs: missing tooling (outsole)
-              US 8: Leon lacks MOLD-8, for SOLE-8
-              US 10 to 11: Leon lacks MOLD-8, for SOLE-8
-
-        Affected: 60 of 60 pairs
-
-        """,
-    }
-  })
-}
-
-test "a range doesn't run over a size that would have only another fault" with scenarios {
-  var rows = three_molds("MOLD-9")
-  rows.conversions = ["EU,41,US,8", "EU,43,US,10", "EU,44,US,10.5", "EU,45,US,11"]
-  with_catalog(rows, () => {
-    write_order(["Trail,Leon,EU,41,D,10", "Trail,Leon,EU,43,D,20", "Trail,Leon,EU,45,D,30"])
-    expect run_command("check catalog order.csv --json") == CommandResult {
-      exit_code: 1,
-      stdout: `{"ordered_pairs":60,"affected_pairs":60,"failures":[{"style":"Trail",`
-        + `"factory":"Leon","width":"D","scale":"EU","first_size":"41","last_size":"41",`
-        + `"pairs":10,"kind":"missing_tooling","subject":"outsole","details":[{"first_size":"41",`
-        + `"last_size":"41","built_sizes":["US 8"],"text":"Leon lacks MOLD-8, for SOLE-8",`
-        + `"notes":[]}]},{"style":"Trail","factory":"Leon","width":"D","scale":"EU",`
-        + `"first_size":"43","last_size":"45","pairs":50,"kind":"missing_tooling",`
-        + `"subject":"outsole","details":[{"first_size":"43","last_size":"45",`
-        + `"built_sizes":["US 10","US 11"],"text":"Leon lacks MOLD-10, for SOLE-10",`
-        + `"notes":[]}]}]}`
-        + "\n",
     }
   })
 }

@@ -1,6 +1,6 @@
 // How the commands refuse input that they can't use.
 import server/scenarios { CommandResult, run_command, write_file }
-import ./catalogs { all_tools, leon, three_molds, whole_sizes, with_catalog }
+import ./catalogs { all_tools, close_fits, leon, three_molds, whole_sizes, with_catalog }
 import ./scenes { add_line, with_example, write_order, write_room }
 
 test "input that can't be used exits with 2, and says where" with scenarios {
@@ -23,6 +23,17 @@ test "input that can't be used exits with 2, and says where" with scenarios {
     }
 
     expect run_command("expand catalog").exit_code == 2
+  })
+}
+
+test "a measurement with four decimal places is refused, and isn't rounded" with scenarios {
+  var rows = close_fits()
+  rows.dimensions[6] = "SOLE-9,cavity,280.5995"
+  with_catalog(rows, () => {
+    write_order(["Trail,Porto,US,8,D,10"])
+    outcome = run_command("check catalog order.csv")
+    expect outcome.exit_code == 2 and outcome.stdout == ""
+    expect outcome.stderr.starts_with("shoeparts: dimensions.csv:8: mm: ")
   })
 }
 

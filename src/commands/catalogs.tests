@@ -94,3 +94,44 @@ pub fn three_molds(tools_at_leon: Str) -> CatalogRows {
     ],
   }
 }
+
+// Trail's outsole has to fit its last, and misses by 0.001 mm in US 9.5 and 10. EU 43 converts to
+// two sizes, and EU 44 and UK 7 to none. Leon has the tools for only US 8 and 8.5.
+pub fn close_fits() -> CatalogRows {
+  CatalogRows {
+    sizes: ["US,8;8.5;9;9.5;10", "EU,41;42;43;44", "UK,7;8"],
+    conversions: ["EU,41,US,8", "EU,42,US,8.5", "EU,43,US,9", "EU,43,US,9.5", "US,8,UK,7"],
+    parts: [
+      "LAST-8,,LAST-8", "LAST-8.5,,LAST-8.5", "LAST-9,,LAST-9", "LAST-9.5,,LAST-9.5",
+      "LAST-10,,LAST-10", "SOLE-8,MOLD-8,", "SOLE-9,MOLD-9,", "SOLE-10,MOLD-10,", "SHANK-A,,",
+      "SHANK-B,,",
+    ],
+    dimensions: [
+      "LAST-8,length,268", "LAST-8.5,length,272.2", "LAST-9,length,276.4", "LAST-9.5,length,280.6",
+      "LAST-10,length,284.8", "SOLE-8,cavity,274", "SOLE-9,cavity,280.599",
+      "SOLE-10,cavity,290.801",
+    ],
+    factories: [
+      "Porto,MOLD-8;MOLD-9;MOLD-10", "Porto,LAST-8;LAST-8.5;LAST-9;LAST-9.5;LAST-10",
+      "Leon,MOLD-8;LAST-8;LAST-8.5;LAST-9",
+    ],
+    styles: ["Trail,US,D,last;outsole,shank"],
+    parts_lists: [
+      "Trail,last,8,8,D,LAST-8", "Trail,last,8.5,8.5,D,LAST-8.5", "Trail,last,9,9,D,LAST-9",
+      "Trail,last,9.5,9.5,D,LAST-9.5", "Trail,last,10,10,D,LAST-10", "Trail,outsole,8,8.5,*,SOLE-8",
+      "Trail,outsole,9,9.5,*,SOLE-9", "Trail,outsole,10,10,*,SOLE-10",
+    ],
+    fits: ["Trail,seat,outsole,cavity,last,length,0,6"],
+  }
+}
+
+// The same, but US 8 has no last, the one for 8.5 doesn't exist, 9 has two shanks, and the last for
+// 10 has no length.
+pub fn flawed_parts() -> CatalogRows {
+  var rows = close_fits()
+  rows.parts_lists = ["Trail,last,8.5,8.5,D,LAST-NEW"]
+    + rows.parts_lists.filter(row => not row.starts_with("Trail,last,8"))
+    + ["Trail,shank,9,10,*,SHANK-A", "Trail,shank,9,9,D,SHANK-B"]
+  rows.dimensions.retain(row => not row.starts_with("LAST-10,"))
+  rows
+}

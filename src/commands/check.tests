@@ -1,6 +1,6 @@
 // What `check` prints, and how it exits.
-import server/scenarios { CommandResult, run_command }
-import ./catalogs { all_lasts, half_sizes, three_molds, with_catalog }
+import server/scenarios { CommandResult, run_command, write_file }
+import ./catalogs { all_lasts, close_fits, flawed_parts, half_sizes, three_molds, with_catalog }
 import ./scenes { example_report, with_example, write_order, write_whole_sizes }
 
 test "check reports the example's failures, and exits with 1" with scenarios {
@@ -34,6 +34,143 @@ test "check can print its report as JSON" with scenarios {
         + `"notes":[]}]}]}`
         + "\n",
     }
+  })
+}
+
+test "a fit fails 0.001 mm past either limit, and only a shared mold is blamed" with scenarios {
+  with_catalog(close_fits(), () => {
+    write_order([
+      "Trail,Porto,US,8,D,10", "Trail,Porto,US,8.5,D,20", "Trail,Porto,US,9,D,30",
+      "Trail,Porto,US,9.5,D,40", "Trail,Porto,US,10,D,50",
+    ])
+    expect run_command("check catalog order.csv") == CommandResult {
+      exit_code: 1,
+      stdout: """
+        Trail at Porto, width D
+          US 9.5, 40 pairs: shared mold mismatch (seat)
+              SOLE-9 cavity 280.599 - LAST-9.5 length 280.6 = -0.001 mm, but must be 0 to 6
+                MOLD-9 serves US 9 to 9.5 in D
+          US 10, 50 pairs: parts don't fit (seat)
+              SOLE-10 cavity 290.801 - LAST-10 length 284.8 = 6.001 mm, but must be 0 to 6
+
+        Affected: 90 of 150 pairs
+
+        """,
+    }
+  })
+}
+
+test "failures that overlap count each pair once in the total" with scenarios {
+  with_catalog(close_fits(), () => {
+    write_order(["Trail,Leon,US,9.5,D,40", "Trail,Leon,US,8,D,10", "Trail,Leon,US,9,D,30"])
+    expect run_command("check catalog order.csv") == CommandResult {
+      exit_code: 1,
+      stdout: """
+        Trail at Leon, width D
+          US 9 to 9.5, 70 pairs: missing tooling (outsole)
+              Leon lacks MOLD-9, for SOLE-9
+          US 9.5, 40 pairs: shared mold mismatch (seat)
+              SOLE-9 cavity 280.599 - LAST-9.5 length 280.6 = -0.001 mm, but must be 0 to 6
+                MOLD-9 serves US 9 to 9.5 in D
+          US 9.5, 40 pairs: missing tooling (last)
+              Leon lacks LAST-9.5
+
+        Affected: 70 of 80 pairs
+
+        """,
+    }
+  })
+}
+
+test "a size fails if the tables convert it to two sizes, or to none" with scenarios {
+  with_catalog(close_fits(), () => {
+    write_order([
+      "Trail,Porto,UK,7,D,5", "Trail,Porto,EU,41,D,10", "Trail,Porto,EU,43,D,20",
+      "Trail,Porto,EU,44,D,30",
+    ])
+    expect run_command("check catalog order.csv") == CommandResult {
+      exit_code: 1,
+      stdout: """
+        Trail at Porto, width D
+          EU 43 to 44, 50 pairs: size not converted
+              EU 43: conversions.csv gives US 9 and US 9.5
+              EU 44: conversions.csv gives no US size
+          UK 7, 5 pairs: size not converted
+              conversions.csv gives no US size
+
+        Affected: 55 of 65 pairs
+
+        """,
+    }
+  })
+}
+
+test "a position needs exactly one actual part, and a fit needs its dimensions" with scenarios {
+  with_catalog(flawed_parts(), () => {
+    write_order([
+      "Trail,Porto,US,8,D,10", "Trail,Porto,US,8.5,D,20", "Trail,Porto,US,9,D,30",
+      "Trail,Porto,US,10,D,50",
+    ])
+    expect run_command("check catalog order.csv") == CommandResult {
+      exit_code: 1,
+      stdout: """
+        Trail at Porto, width D
+          US 8 to 8.5, 30 pairs: missing part (last)
+              US 8: the parts list names none
+              US 8.5: LAST-NEW isn't in parts.csv
+          US 9, 30 pairs: more than one part (shank)
+              the parts list names SHANK-A and SHANK-B
+          US 10, 50 pairs: fit can't be tested (seat)
+              LAST-10 has no length
+
+        Affected: 110 of 110 pairs
+
+        """,
+    }
+  })
+}
+
+test "names that the catalog doesn't know are failures with their pairs" with scenarios {
+  with_catalog(close_fits(), () => {
+    write_order([
+      "Trail,Porto,US,8,4E,1", "Trail,Lisbon,US,9.5,D,40", "Clog,Porto,US,8,D,600",
+      "Clog,Porto,US,10,D,600",
+    ])
+    expect run_command("check catalog order.csv") == CommandResult {
+      exit_code: 1,
+      stdout: """
+        Clog at Porto, width D
+          US 8 to 10, 1,200 pairs: unknown style
+              Clog isn't in styles.csv
+
+        Trail at Lisbon, width D
+          US 9.5, 40 pairs: shared mold mismatch (seat)
+              SOLE-9 cavity 280.599 - LAST-9.5 length 280.6 = -0.001 mm, but must be 0 to 6
+                MOLD-9 serves US 9 to 9.5 in D
+          US 9.5, 40 pairs: unknown factory
+              Lisbon isn't in factories.csv
+
+        Trail at Porto, width 4E
+          US 8, 1 pair: unknown width
+              Trail is only made in D
+
+        Affected: 1,241 of 1,241 pairs
+
+        """,
+    }
+  })
+}
+
+test "an order is checked as a spreadsheet saves it" with scenarios {
+  with_catalog(close_fits(), () => {
+    write_file(
+      "order.csv",
+      "\u{feff}Pairs, Style ,factory,scale,size,width,note\r\n"
+        + "600,Trail, Leon ,EU,42,D,\"rush, by air\"\r\n,,,,,,\r\n"
+        + "0,Trail,Leon,US,10,D,dropped\r\n450,Trail,Porto,US,9,D,",
+    )
+    expect run_command("check catalog order.csv")
+      == CommandResult { stdout: "Affected: 0 of 1,050 pairs\n" }
   })
 }
 

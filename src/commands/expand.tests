@@ -1,5 +1,6 @@
 // What `expand` prints.
 import server/scenarios { CommandResult, run_command }
+import ./catalogs { flawed_parts, with_catalog }
 import ./scenes { add_line, with_example, write_order }
 
 test "expand lists each position of each ordered shoe" with scenarios {
@@ -26,6 +27,31 @@ test "expand lists each position of each ordered shoe" with scenarios {
         Trail,Leon,US,8,D,3,US 8,outsole,SOLE-8,ok
         Trail,Leon,US,8,D,3,US 8,insole,INSOLE-S,ok
         Trail,Leon,US,8,D,3,US 8,shank,,not_used
+
+        """,
+    }
+  })
+}
+
+test "expand adds up a shoe's lines, and leaves out one of 0 pairs" with scenarios {
+  with_catalog(flawed_parts(), () => {
+    write_order([
+      "Trail,Porto,US,9,D,30", "Trail,Leon,EU,42,D,20", "Trail,Porto,EU,44,D,7",
+      "Trail,Porto,US,10,D,0", "Trail,Porto,US,8,D,10", "Trail,Porto,US,9,D,6",
+    ])
+    expect run_command("expand catalog order.csv") == CommandResult {
+      stdout: """
+        style,factory,scale,size,width,pairs,built_size,position,part,status
+        Trail,Porto,US,9,D,36,US 9,last,LAST-9,ok
+        Trail,Porto,US,9,D,36,US 9,outsole,SOLE-9,ok
+        "Trail","Porto","US","9","D","36","US 9","shank","SHANK-A;SHANK-B","several_parts"
+        Trail,Leon,EU,42,D,20,US 8.5,last,LAST-NEW,missing_part
+        Trail,Leon,EU,42,D,20,US 8.5,outsole,SOLE-8,ok
+        Trail,Leon,EU,42,D,20,US 8.5,shank,,not_used
+        Trail,Porto,EU,44,D,7,,,,unresolved
+        Trail,Porto,US,8,D,10,US 8,last,,missing_part
+        Trail,Porto,US,8,D,10,US 8,outsole,SOLE-8,ok
+        Trail,Porto,US,8,D,10,US 8,shank,,not_used
 
         """,
     }

@@ -89,7 +89,6 @@ test "in any layout, only the factories of moved shoes are revised" (seed: u64, 
     expected.add(wanted.join(",") + "\n")
   }
 
-  (catalog, order, room) =
-    worlds.inputs_from(world, name => if name == "order.csv" { text } else { world.file(name) })
+  (catalog, order, room) = worlds.inputs_with(world, "order.csv", text)
   expect of(catalog, order, room).as_revised_order(order_sheet(text)) == expected
 }

@@ -1,19 +1,14 @@
-import ./catalog_files
 import ./expansion
 import ./model { World }
-import ./order_file
 import ./plan
 import ./problems { Kind }
 import ./sheets { BadInput, Sheet }
-
-fn report_on(world: World, order_text: Str) -> Report {
-  catalog = catalog_files.read(name => Sheet { name, text: world.file(name) })
-  of(catalog, order_file.read(Sheet { name: "order.csv", text: order_text }))
-}
+import ./worlds
 
 test "from the files to the report, the checker agrees with a plain model" (seed: u64) {
   world = World(seed)
-  found = report_on(world, world.file("order.csv"))
+  (catalog, order, _) = worlds.inputs_of(world)
+  found = of(catalog, order)
   lines = found.failures.map(f => {
     group = "{f.style} {f.factory} {f.width} {f.scale}"
     "{group} {f.first_size}-{f.last_size} {f.kind.name} {f.subject else ""} {f.pairs}"
@@ -27,17 +22,18 @@ test "from the files to the report, the checker agrees with a plain model" (seed
 
 test "the report doesn't depend on the order of the order's lines" (seed: u64) {
   world = World(seed)
-  text = world.file("order.csv")
-  lines = text.lines()
-  reversed = "{lines[0]}\n{lines[1..].reversed().join("\n")}"
-  expect report_on(world, reversed).as_text() == report_on(world, text).as_text()
+  (catalog, order, _) = worlds.inputs_of(world)
+  lines = world.file("order.csv").lines()
+  text = "{lines[0]}\n{lines[1..].reversed().join("\n")}"
+  (_, reversed, _) = worlds.inputs_with(world, "order.csv", text)
+  expect of(catalog, reversed).as_text() == of(catalog, order).as_text()
 }
 
 test "the model's worlds have shoes that pass, and every kind of fault" {
   var kinds = Set<Text>(), passed = 0
   for seed in 0..30 {
-    world = World(u64(seed))
-    found = report_on(world, world.file("order.csv"))
+    (catalog, order, _) = worlds.inputs_of(World(u64(seed)))
+    found = of(catalog, order)
     kinds.extend(found.failures.map(f => "{f.kind.name}"))
     passed += found.ordered_pairs - found.affected_pairs
   }
@@ -46,20 +42,12 @@ test "the model's worlds have shoes that pass, and every kind of fault" {
   expect kinds.keys().sorted() == Kind.all.map(kind => "{kind.name}").sorted()
 }
 
-const file_names: List<Text> = [
-  "sizes", "conversions", "parts", "dimensions", "factories", "styles", "parts_lists", "fits",
-  "order",
-]
-
-// Overwrites one byte of the chosen file, with one that's likely to leave it readable.
-fn damaged(world: World, name: Str, file: u8, position: u16, byte: u8) -> Sheet {
-  var bytes = world.file(name).into_bytes()
+// Overwrites one byte, with one that's likely to leave the file readable.
+fn damaged(text: Str, position: u16, byte: u8) -> Text {
+  var bytes = copy text.bytes
   replacements = "0125,;*\n -"
-  if name == "{file_names[Int(file) % file_names.size]}.csv" {
-    bytes[Int(position) % bytes.size] = replacements[Int(byte) % replacements.size]
-  }
-
-  Sheet { name, text: bytes.utf8_lossy() }
+  bytes[Int(position) % bytes.size] = replacements[Int(byte) % replacements.size]
+  bytes.utf8_lossy()
 }
 
 test "a damaged file is refused or checked, and never crashes the checker" (
@@ -69,14 +57,11 @@ test "a damaged file is refused or checked, and never crashes the checker" (
   byte: u8,
 ) {
   world = World(seed)
-  catalog = catalog_files.read(
-    name => damaged(world, name, file, position, byte)
-  ) catch BadInput(_) {
-    return
-  }
-
-  sheet = damaged(world, "order.csv", file, position, byte)
-  order = order_file.read(sheet) catch BadInput(_) { return }
+  names = worlds.file_names(world)
+  name = names[Int(file) % names.size]
+  text = damaged(world.file(name), position, byte)
+  (catalog, order, _) = worlds.inputs_with(world, name, text) catch BadInput(_) { return }
+  sheet = Sheet { name, text: if name == "order.csv" { text } else { world.file("order.csv") } }
 
   found = of(catalog, order)
   expect found.failures.is_empty() == (found.affected_pairs == 0)

@@ -1,9 +1,14 @@
 // How a spreadsheet lays a file out must never change what's read from it.
 import random
-import ./catalog_files
 import ./model { World }
 import ./order_file
 import ./worlds
+
+// Gives the line and the message that `read` refuses the text with, or else "accepted".
+pub fn refusal<T>(read: fn(Str) -> T fails BadInput, text: Str) -> Text {
+  _ = read(text) catch BadInput(e) { return "{e.line}: {e.message}" }
+  "accepted"
+}
 
 const blank_rows: List<Text> = ["", "  ", ",", ",,,,,", " , ,,,,,,,,,,,"]
 const other_columns: List<Text> = ["", " ", "note", "Note", "pairs2", "old part"]
@@ -35,12 +40,7 @@ fn laid_out(text: Str, seed: u64) -> List<Text> {
 
 // Expects the world's files to be read the same after `change` as before it.
 fn expect_same_reading(world: World, change: fn(Str) -> Text) {
-  expect catalog_files.read(name => Sheet { name, text: change(world.file(name)) })
-    == catalog_files.read(name => Sheet { name, text: world.file(name) })
-
-  (name, text) = ("order.csv", world.file("order.csv"))
-  expect order_file.read(Sheet { name, text: change(text) }).shoes
-    == order_file.read(Sheet { name, text }).shoes
+  expect worlds.inputs_from(world, name => change(world.file(name))) == worlds.inputs_of(world)
 }
 
 test "every file is read the same in any layout" (seed: u64, layout: u64) {
@@ -84,18 +84,13 @@ test "every file is read the same with any spaces around its names" (seed: u64, 
   expect_same_reading(World(seed), text => padded(text, padding))
 }
 
-const file_names: List<Text> = [
-  "sizes.csv", "conversions.csv", "parts.csv", "dimensions.csv", "factories.csv", "styles.csv",
-  "parts_lists.csv", "fits.csv", "order.csv", "room.csv",
-]
-
 const small_spaces: List<Text> = ["", " ", "\t", "\u{a0} "]
 
 // Ditto marks are typed in a new column of one file, on two lines that may be the header or blank.
 test "two ditto marks never swallow a line, in any column of any file" (seed: u64, typing: u64) {
   var rng = random.new(typing)
   world = World.to_plan(seed)
-  names = file_names.filter(name => name != "room.csv" or world.has_room_file())
+  names = worlds.file_names(world)
   typed = names[rng.below(names.size)]
   var rows = world.file(typed).lines().map(line => line.split(',').map(cell => "{cell}"))
   for _ in 0..2 {
@@ -111,11 +106,7 @@ test "two ditto marks never swallow a line, in any column of any file" (seed: u6
   }
 
   text = rows.map(row => row.join(",")).join(if rng.below(2) == 0 { "\n" } else { "\r\n" })
-  _ = worlds.inputs_from(world, name => if name == typed {
-    text
-  } else {
-    world.file(name)
-  }) catch BadInput(e) {
+  _ = worlds.inputs_with(world, typed, text) catch BadInput(e) {
     expect (e.file, e.line) == (typed, first + 1)
     return
   }

@@ -7,8 +7,18 @@ import ./orders { Order }
 import ./room_file { Room }
 import ./sheets { Sheet }
 
+pub fn file_names(world: World) -> List<Text> {
+  names = catalog_files.file_names + ["order.csv"]
+  if world.has_room_file() { names + ["room.csv"] } else { names }
+}
+
 pub fn inputs_of(world: World) -> (Catalog, Order, Room?) {
   inputs_from(world, name => world.file(name))
+}
+
+// Reads the world with other text in one of its files.
+pub fn inputs_with(world: World, file: Str, text: Str) -> (Catalog, Order, Room?) {
+  inputs_from(world, name => if name == file { text } else { world.file(name) })
 }
 
 // Reads what `text_of` gives for each of the world's files.

@@ -1,4 +1,4 @@
-import random
+import ./layouts
 import ./model { World }
 import ./worlds
 
@@ -48,47 +48,21 @@ test "any name that an order can have is read back from the revised order" (piec
   expect order_file.read(Sheet { name: "revised.csv", text: revised }).shoes == order.shoes
 }
 
-const notes: List<Text> = [
-  "", " ", "red", " 09 ", "=1+1", "\"", "a, b", "a\nb", "a\r\n\r\n,b", "Léon", "F0", "note",
-]
-
-const paddings: List<Text> = ["", "", " ", "\u{a0}"]
-
-fn any_of(choices: [Text], edit rng: random.Rng) -> Text { choices[rng.below(choices.size)] }
-
-fn in_quotes(cell: Str) -> Text { "\"{cell.replace("\"", "\"\"")}\"" }
-
-fn as_needed(cell: Str) -> Text {
-  if cell.chars.any(c => c is ',' | '"' | '\n' | '\r') { in_quotes(cell) } else { cell }
-}
-
 test "in any layout, only the factories of moved shoes are revised" (seed: u64, layout: u64) {
   world = World.to_plan(seed)
   (before, after) = (world.file("order.csv").lines(), world.revised_order().lines())
-  var rng = random.new(layout), text = any_of(["", "\u{feff}"], edit rng), expected = ""
-  var places = List.filled_by(6 + rng.below(4), at => at)
-  rng.shuffle(edit places)
-  for at, line in before {
-    (names, revised) = (line.split(',').list(), after[at].split(',').list())
-    var cells = List<Text>(), wanted = List<Text>()
-    for place in places {
-      name = names.get(place)
-      cell = if name is some(word) {
-        spelled = if at == 0 and rng.below(2) == 0 { word.upper_ascii() } else { "{word}" }
-        "{any_of(paddings, edit rng)}{spelled}{any_of(paddings, edit rng)}"
-      } else {
-        any_of(notes, edit rng)
-      }
-
-      cells.push(if rng.below(4) == 0 { in_quotes(cell) } else { as_needed(cell) })
-      wanted.push(as_needed(if name == revised.get(place) { cell } else { revised[place] }))
+  laid_out = layouts.of(world.file("order.csv"), layout)
+  var expected = ""
+  for at, row in laid_out.rows {
+    (names, revised) = (before[at].split(',').list(), after[at].split(',').list())
+    var cells = copy row
+    for place, column in laid_out.columns {
+      if names.get(column) != revised.get(column) { cells[place] = revised[column] }
     }
 
-    while rng.below(4) == 0 { text.add(any_of(["\n", " ,,\r\n"], edit rng)) }
-    text.add(cells.join(",") + any_of(["\n", "\r\n"], edit rng))
-    expected.add(wanted.join(",") + "\n")
+    expected.add(cells.map(cell => layouts.as_needed(cell)).join(",") + "\n")
   }
 
-  (catalog, order, room) = worlds.inputs_with(world, "order.csv", text)
-  expect of(catalog, order, room).as_revised_order(order_sheet(text)) == expected
+  (catalog, order, room) = worlds.inputs_with(world, "order.csv", laid_out.text)
+  expect of(catalog, order, room).as_revised_order(order_sheet(laid_out.text)) == expected
 }

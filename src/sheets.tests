@@ -1,5 +1,6 @@
 // How a spreadsheet lays a file out must never change what's read from it.
 import random
+import ./layouts
 import ./model { World }
 import ./order_file
 import ./worlds
@@ -10,51 +11,23 @@ pub fn refusal<T>(read: fn(Str) -> T fails BadInput, text: Str) -> Text {
   "accepted"
 }
 
-const blank_rows: List<Text> = ["", "  ", ",", ",,,,,", " , ,,,,,,,,,,,"]
-const other_columns: List<Text> = ["", " ", "note", "Note", "pairs2", "old part"]
-
-// The lines of the same table, with its columns shuffled, and other columns and blank rows added.
-fn laid_out(text: Str, seed: u64) -> List<Text> {
-  var rng = random.new(seed)
-  var rows = text.lines().map(line => line.split(',').map(cell => "{cell}"))
-  for edit name in rows[0] {
-    if rng.below(2) == 0 { name = name.upper_ascii() }
-  }
-
-  for _ in 0..rng.below(4) {
-    name = other_columns[rng.below(other_columns.size)]
-    for at, edit row in rows {
-      row.push(if at == 0 { name } else { "{rng.below(9)}" })
-    }
-  }
-
-  var places = List.filled_by(rows[0].size, at => at), lines = List<Text>()
-  rng.shuffle(edit places)
-  for row in rows {
-    while rng.below(4) == 0 { lines.push(blank_rows[rng.below(blank_rows.size)]) }
-    lines.push(places.map(at => row[at]).join(","))
-  }
-
-  lines
-}
-
 // Expects the world's files to be read the same after `change` as before it.
 fn expect_same_reading(world: World, change: fn(Str) -> Text) {
   expect worlds.inputs_from(world, name => change(world.file(name))) == worlds.inputs_of(world)
 }
 
 test "every file is read the same in any layout" (seed: u64, layout: u64) {
-  expect_same_reading(World(seed), text => laid_out(text, layout).join("\n"))
+  expect_same_reading(World(seed), text => layouts.of(text, layout).text)
 }
 
 test "a mistake is blamed on its own line in any layout" (seed: u64, layout: u64, choice: u16) {
-  var lines = laid_out(World(seed).file("order.csv"), layout)
-  filled = List.filled_by(lines.size, at => at).filter(at => not blank_rows.has(lines[at]))
-  spoiled = filled[Int(choice) % filled.size]
-  lines[spoiled] = lines[spoiled].split(',').map(cell => "{cell}?").join(",")
+  var rows = World(seed).file("order.csv").lines().map(line => "{line}")
+  spoiled = Int(choice) % rows.size
+  rows[spoiled] = rows[spoiled].split(',').map(cell => "{cell}?").join(",")
 
-  _ = order_file.read(Sheet { name: "order.csv", text: lines.join("\n") }) catch BadInput(e) {
-    expect e.line == spoiled + 1
+  laid_out = layouts.of(rows.join("\n"), layout)
+  _ = order_file.read(Sheet { name: "order.csv", text: laid_out.text }) catch BadInput(e) {
+    expect e.line == laid_out.lines[spoiled]
     return
   }
 

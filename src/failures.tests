@@ -19,7 +19,7 @@ test "neighboring sizes join in the order of their scale, and not of the order o
     == ["D US 9-10 unknown_style 321"]
 }
 
-test "a range runs on over a size that wasn't ordered" {
+test "a range runs over a size that wasn't ordered if that would have its fault" {
   expect summary(["Clog,Porto,US,10,D,1", "Clog,Porto,US,9,D,20", "Clog,Porto,US,9.5,D,0"])
     == ["D US 9-10 unknown_style 21"]
 }

@@ -30,7 +30,7 @@ test "a pair with several faults counts once, and repeated lines add up" {
     == Verdict { ordered_pairs: 142, affected_pairs: 42, failed: [failed] }
 }
 
-test "a size with no pairs isn't checked" {
+test "a line of 0 pairs doesn't order its shoe" {
   var order = Order()
   order.add(boot("9"), 0)
   expect order.check(sample()) == Verdict { ordered_pairs: 0, affected_pairs: 0, failed: [] }

@@ -42,7 +42,7 @@ test "a range ends where either factory changes" {
   ]
 }
 
-test "a range runs on over sizes that weren't ordered from its factory" {
+test "a range runs over a size that could make its move, and was only ordered elsewhere" {
   expect lines_of([moved("8", "A", "B"), moved("9", "E", "B"), moved("10", "A", "B")]) == [
     "Move Clog, width D, US 8 to 10, 1,200 pairs: A to B",
     "Move Clog, width D, US 9, 600 pairs: E to B",

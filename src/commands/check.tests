@@ -174,7 +174,7 @@ test "an order is checked as a spreadsheet saves it" with scenarios {
   })
 }
 
-test "one missing mold is one failure in an order of whole sizes" with scenarios {
+test "a missing mold is one failure if the half sizes between would lack it too" with scenarios {
   with_catalog(half_sizes("MOLD-8;{all_lasts}"), () => {
     write_whole_sizes()
     expect run_command("check catalog order.csv") == CommandResult {
@@ -191,7 +191,7 @@ test "one missing mold is one failure in an order of whole sizes" with scenarios
   })
 }
 
-test "an ordered size that passes ends a range, and a line of 0 pairs doesn't" with scenarios {
+test "a size that passes ends a range, and one of 0 pairs that would fail doesn't" with scenarios {
   with_catalog(half_sizes("MOLD-8;MOLD-10;LAST-9.5;LAST-10;LAST-10.5"), () => {
     write_order([
       "Trail,Leon,US,12,D,12", "Trail,Leon,US,8,D,60", "Trail,Leon,US,8.5,D,0",
@@ -215,7 +215,7 @@ test "an ordered size that passes ends a range, and a line of 0 pairs doesn't" w
   })
 }
 
-test "ranges and details run on over sizes of another width or factory" with scenarios {
+test "ranges and details don't end for what's ordered in another width or factory" with scenarios {
   with_catalog(half_sizes(all_lasts), () => {
     write_order([
       "Trail,Leon,US,8,D,10", "Trail,Leon,US,9,D,20", "Trail,Leon,US,10,D,30",

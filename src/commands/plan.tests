@@ -118,7 +118,7 @@ test "with no room anywhere, plan lists the most needed tools first" with scenar
   })
 }
 
-test "plan moves an order of whole sizes in one line" with scenarios {
+test "whole sizes move in one line if the half sizes between could move too" with scenarios {
   with_catalog(half_sizes("MOLD-8;{all_lasts}"), () => {
     write_whole_sizes()
     expect run_command("plan catalog order.csv") == CommandResult {

@@ -8,26 +8,40 @@ import ./catalog { Catalog, Style }
 import ./fits { Fit, Measure }
 import ./parts { Length, Millimeters, Part }
 import ./positions { Position, Row }
-import ./sheets { BadInput, Mistake, Name, Sheet }
+import ./sheets { BadInput, Mistake, Name, Sheet, repeated, unknown }
 import ./sizes { Lookup, Rank, Scale }
 
-// The files that `read` opens.
-pub const file_names: List<Text> = [
-  "sizes.csv", "conversions.csv", "parts.csv", "dimensions.csv", "factories.csv", "styles.csv",
-  "parts_lists.csv", "fits.csv",
-]
+// The files are read in this sequence, and each may refer to the ones before it.
+table CatalogFile | file_name: Str {
+  sizes           | "sizes.csv"
+  conversions     | "conversions.csv"
+  parts           | "parts.csv"
+  dimensions      | "dimensions.csv"
+  factories       | "factories.csv"
+  styles          | "styles.csv"
+  parts_lists     | "parts_lists.csv"
+  fits            | "fits.csv"
+}
 
-// Each file may refer to the ones before it.
+// All the names that `read` passes to `open`.
+pub const file_names: List<Text> = CatalogFile.all.map(file => "{file.file_name}")
+
 pub fn read<E>(open: fn(Str) -> Sheet fails E) -> Catalog fails E | BadInput {
   var catalog = Catalog {}
-  open("sizes.csv").each_row<ScaleLine>(line => add_scale(edit catalog, line))
-  open("conversions.csv").each_row<ConversionLine>(line => add_conversion(edit catalog, line))
-  open("parts.csv").each_row<PartLine>(line => add_part(edit catalog, line))
-  open("dimensions.csv").each_row<DimensionLine>(line => add_dimension(edit catalog, line))
-  open("factories.csv").each_row<FactoryLine>(line => add_tools(edit catalog, line))
-  open("styles.csv").each_row<StyleLine>(line => add_style(edit catalog, line))
-  open("parts_lists.csv").each_row<PartsListLine>(line => add_row(edit catalog, line))
-  open("fits.csv").each_row<FitLine>(line => add_fit(edit catalog, line))
+  for file in CatalogFile.all {
+    sheet = open(file.file_name)
+    match file {
+      :sizes => sheet.each_row<ScaleLine>(line => add_scale(edit catalog, line))
+      :conversions => sheet.each_row<ConversionLine>(line => add_conversion(edit catalog, line))
+      :parts => sheet.each_row<PartLine>(line => add_part(edit catalog, line))
+      :dimensions => sheet.each_row<DimensionLine>(line => add_dimension(edit catalog, line))
+      :factories => sheet.each_row<FactoryLine>(line => add_tools(edit catalog, line))
+      :styles => sheet.each_row<StyleLine>(line => add_style(edit catalog, line))
+      :parts_lists => sheet.each_row<PartsListLine>(line => add_row(edit catalog, line))
+      :fits => sheet.each_row<FitLine>(line => add_fit(edit catalog, line))
+    }
+  }
+
   catalog
 }
 
@@ -199,12 +213,4 @@ fn names_in(cell: Str) -> List<Text> {
 
 fn names_in_optional(cell: Name?) -> List<Text> {
   if cell is some(text) { names_in(text) } else { [] }
-}
-
-pub fn unknown(kind: Str, name: Str, file: Str) -> Mistake {
-  Mistake { message: "{kind} {name} isn't in {file}" }
-}
-
-pub fn repeated(kind: Str, name: Str) -> Mistake {
-  Mistake { message: "{kind} {name} is already on an earlier line" }
 }

@@ -1,9 +1,8 @@
 // Reads how many moved pairs each factory can take in.
 import csv
 import ./catalog { Catalog }
-import ./catalog_files { repeated, unknown }
 import ./orders { Pairs }
-import ./sheets { Name, Sheet }
+import ./sheets { Name, Sheet, repeated, unknown }
 
 // Keyed by factory. One that isn't listed has no room.
 pub type Room = Map<Text, Pairs>

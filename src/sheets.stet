@@ -13,6 +13,14 @@ pub data Sheet { name: Text, text: Text }
 // What's wrong with a row, before it's known where that row is.
 pub data Mistake { message: Text }
 
+pub fn unknown(kind: Str, name: Str, file: Str) -> Mistake {
+  Mistake { message: "{kind} {name} isn't in {file}" }
+}
+
+pub fn repeated(kind: Str, name: Str) -> Mistake {
+  Mistake { message: "{kind} {name} is already on an earlier line" }
+}
+
 pub data BadInput { file: Text, line: Int, message: Text }
 
 // Passes each row to `handle`. Columns are found by name, and those that T lacks are ignored.

@@ -12,7 +12,7 @@ pub data CatalogChanged { folder: Text }
 // What tells one version of a file from another. A copy can put `modified` back, but not `changed`.
 data Stamp { device: Int, inode: Int, size: Int, modified: FileTime, changed: FileTime }
 
-// A file has no stamp if it can't be reached.
+// This has an entry for each of the catalog's files. One that can't be reached has no stamp.
 type Version = Map<Text, Stamp?>
 
 pub fn read_catalog(folder: Path) -> Catalog {

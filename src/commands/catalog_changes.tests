@@ -3,6 +3,7 @@ import file_details
 import io
 import sim
 import server/scenarios { CommandResult, run_command, write_file }
+import ../catalog_files
 import ../example
 import ./scenes { add_line, example_report, with_example, write_order }
 
@@ -63,8 +64,6 @@ test "a link that's switched during a check never passes a shoe that fails in bo
 
 type Replacement = link | inner_link | folder | saved_files | rewritten_files
 
-const catalog_names: List<Text> = example.catalog_files_by_name.map(file => "{file.0}")
-
 // Makes "current" hold the catalog that's in another folder, in one of the ways that people do.
 fn install(version: Str, way: Replacement) {
   source: Path = "./{version}"
@@ -80,7 +79,7 @@ fn install(version: Str, way: Replacement) {
       io.rename("next", "current")
     }
     :saved_files => copy_catalog(source, "current")
-    :rewritten_files => for name in catalog_names {
+    :rewritten_files => for name in catalog_files.file_names {
       write_file("current/{name}", io.read("{source}/{name}"))
     }
   }
@@ -88,7 +87,7 @@ fn install(version: Str, way: Replacement) {
 
 fn copy_catalog(from: Path, to: Path) {
   io.make_folders(to)
-  for name in catalog_names { io.copy_file("{from}/{name}", "{to}/{name}") }
+  for name in catalog_files.file_names { io.copy_file("{from}/{name}", "{to}/{name}") }
 }
 
 test "however a catalog is replaced, a command answers from one version or says so" with scenarios {
@@ -102,7 +101,7 @@ test "however a catalog is replaced, a command answers from one version or says 
     write_order(["Trail,Porto,US,9.5,D,100", "Trail,Leon,US,10,D,7"])
     if way is :inner_link {
       io.make_folders("current")
-      for name in catalog_names { switch_link("current/{name}", "data/{name}") }
+      for name in catalog_files.file_names { switch_link("current/{name}", "data/{name}") }
     }
 
     answers = ["old", "new"].map(version => run_command("{command} {version} order.csv"))

@@ -102,7 +102,7 @@ them. Reading the files is only tested, and so is writing the answers as text or
 is proved to say what was found.
 
 **Proved of each shoe**
-- It has no faults exactly when all of this holds (src/buildable.stet spells it out):
+- It has no faults exactly when all of this holds (src/specs/faults_spec.stet spells it out):
   - Its style is made in its width, and its size is in the style's scale or the tables convert it
     to just one size there.
   - Each required position has exactly one part, each optional one has at most one, and those parts
@@ -110,7 +110,7 @@ is proved to say what was found.
   - Each fit that fits.csv gives between those parts can be measured, and is within its limits.
   - Its factory is known, and has each part's mold and other tools.
 - Each fault that's found is true of it, down to the position, fit, parts, gap or tools, and none is
-  left out or found twice (src/blame.stet). As NOTES.md says, some faults keep others from being
+  left out or found twice (src/specs/faults_spec.stet). As NOTES.md says, some faults keep others from being
   tested.
 - A gap that's out of its limits is a shared mold mismatch exactly when the mold of either part
   serves more than one size or width in that part's position. The sizes and widths that are found
@@ -119,7 +119,7 @@ is proved to say what was found.
 **Proved of `check`**
 - The ranges take in every ordered shoe that can't be built, and no shoe that can, ordered or not.
 - A range is for one kind of fault in one position or fit, such as "missing tooling (outsole)". Each
-  fault of each ordered shoe is in exactly one range (src/accounting.stet).
+  fault of each ordered shoe is in exactly one range (src/specs/failures_spec.stet).
 - A range begins and ends at ordered sizes, every size in it has its fault, ordered or not, and its
   pairs are those ordered in it. It's as long as it can be: it couldn't reach another ordered size
   without taking in one that doesn't have that fault.
@@ -138,19 +138,19 @@ is proved to say what was found.
 - A shoe moves only if it's short where it was, and can be built where it goes. No factory takes in
   more than its room.
 - A short shoe waits only if no factory has its tools and room left at its turn. If several do, it
-  goes to the one with the tools for the most short pairs of its style (src/fates.stet). This
+  goes to the one with the tools for the most short pairs of its style (src/specs/moves_spec.stet). This
   doesn't make it the best plan: where room is tight, other moves might leave fewer pairs waiting.
 - Each moved shoe is in exactly one "Move" line, which names its two factories, and no other ordered
   shoe is in any. A line begins and ends at ordered sizes, and its pairs are those ordered in it.
   Every size in it, ordered or not, is short where it was and can be built where it goes
-  (src/routing.stet).
+  (src/specs/transfers_spec.stet).
 - Once the moves are made, only the waiting and blocked pairs can't be built.
 - The revised order has the header and each line that was read, in their sequence. No cell differs
   but the factory on a line with pairs of a moved shoe, which is the one that it goes to
   (src/revision.stet).
 - There's one line for each factory and tool that waiting shoes lack, with the pairs that need it.
   Getting the tools down to any line frees exactly as many waiting pairs as those lines say, and the
-  whole list frees them all (src/freeing.stet). A freed pair can be built where it was ordered.
+  whole list frees them all (src/specs/purchases_spec.stet). A freed pair can be built where it was ordered.
   Moves that a new tool would allow aren't counted.
 
 **Proved of the exit codes**, apart from `--help`, which checks nothing and exits with 0

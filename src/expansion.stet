@@ -1,10 +1,10 @@
 // The parts list, expanded over every shoe of an order.
 import csv
-import ./buildable { is_built_as, is_filled }
 import ./catalog { Catalog, Shoe }
 import ./faults
 import ./orders { Order }
 import ./positions { Fitting, Position, lists_nothing, lists_only, lists_several }
+import ./specs/faults_spec { is_built_as, is_filled }
 
 // One position of one shoe. A shoe that has no place in a parts list gets one line with no
 // position.

@@ -1,16 +1,16 @@
 // Gathers the faults of single shoes into failures that span a range of sizes.
 part proofs/failures
 
-import ./accounting {
-  are_true_and_apart, is_reported, complaint_in, could_grow, is_due, is_true_account, is_true_range,
-  makes, sizes_of,
-}
 import ./catalog { Catalog, Shoe }
 import ./hits { Hits, Topic, is_in_place, key_of, topic_of }
 import ./orders { FailedShoe, Order, Pairs }
 import ./problems { Complaint, Kind, is_justified }
 import ./ranges { Range }
 import ./sizes { Rank }
+import ./specs/failures_spec {
+  are_true_and_apart, complaint_in, could_grow, is_due, is_reported, is_true_account, is_true_range,
+  makes, sizes_of,
+}
 
 // One problem, in every size from the first to the last. Sizes are in the scale of the order.
 pub data Failure {
@@ -50,7 +50,7 @@ pub fn of(catalog: Catalog, failed: [FailedShoe], order: ProofOnly<Order>) -> Li
     }
 
     more = of_topic(catalog, topic, found, order)
-    proof accounting.join(catalog, order, listed, more)
+    proof failures_spec.join(catalog, order, listed, more)
     listed.append(more)
   }
 

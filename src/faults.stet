@@ -1,11 +1,10 @@
 // Finds every reason why one shoe can't be built.
-import ./blame { Concern, concern_of, covers }
-import ./buildable
 import ./catalog { Catalog, Shoe, Style }
 import ./fits { Fit }
 import ./parts { Millimeters, Tooling }
 import ./positions { Fitting, Position }
 import ./sizes { Lookup, Rank }
+import ./specs/faults_spec { concern_of, covers }
 
 pub type Fault =
   | unknown_style
@@ -25,16 +24,21 @@ pub type Fault =
 // A fit of the style, with the two parts that meet there in this shoe.
 pub data Joint { fit: Text, first_part: Text, second_part: Text }
 
+// What a fault is about. A shoe has at most one fault for each concern.
+pub type Concern = placement | factory | part(position: Text) | fit(Text) | tools(position: Text)
+
 // Where a shoe falls in its style's parts list, or why it falls nowhere.
 pub type Placement = placed(Fitting) | unplaced(Fault)
 
 pub fn place(catalog: Catalog, style: Style, shoe: Shoe) -> Placement {
   claim every fitting: Fitting {
     (result is :placed(found) and found == fitting)
-      == buildable.is_built_as(catalog, style, shoe, fitting)
+      == faults_spec.is_built_as(catalog, style, shoe, fitting)
   }
 
-  claim if result is :unplaced(fault) { blame.is_placement_fault(catalog, style, shoe, fault) }
+  claim if result is :unplaced(fault) {
+    faults_spec.is_placement_fault(catalog, style, shoe, fault)
+  }
 
   scale = catalog.scales.get(shoe.scale) else return :unplaced(:unknown_size)
   from_size = scale.labels.find(shoe.size) else return :unplaced(:unknown_size)
@@ -48,9 +52,9 @@ pub fn place(catalog: Catalog, style: Style, shoe: Shoe) -> Placement {
 }
 
 fn position_fault(catalog: Catalog, name: Str, position: Position, fitting: Fitting) -> Fault? {
-  claim (result is none) == buildable.is_filled(catalog, position, fitting)
+  claim (result is none) == faults_spec.is_filled(catalog, position, fitting)
   claim if result is some(fault) {
-    blame.is_position_fault(catalog, name, position, fitting, fault)
+    faults_spec.is_position_fault(catalog, name, position, fitting, fault)
   }
 
   match position.resolve(fitting) {
@@ -64,10 +68,10 @@ fn position_fault(catalog: Catalog, name: Str, position: Position, fitting: Fitt
 // already a fault or the position is optional.
 fn fit_fault(catalog: Catalog, style: Style, name: Str, fit: Fit, fitting: Fitting) -> Fault? {
   require style.positions.has(fit.first.position), style.positions.has(fit.second.position)
-  claim (result is none) == buildable.is_met(catalog, style, fit, fitting)
+  claim (result is none) == faults_spec.is_met(catalog, style, fit, fitting)
   claim if result is some(fault) {
     concern_of(fault) == :fit(name)
-      and blame.is_fit_fault(catalog, style, name, fit, fitting, fault)
+      and faults_spec.is_fit_fault(catalog, style, name, fit, fitting, fault)
   }
 
   :one(first_part) = style.positions[fit.first.position].resolve(fitting) else return none
@@ -90,9 +94,9 @@ fn tooling_fault(
   position: Position,
   fitting: Fitting,
 ) -> Fault? {
-  claim (result is none) == buildable.is_tooled(catalog, tooling, position, fitting)
+  claim (result is none) == faults_spec.is_tooled(catalog, tooling, position, fitting)
   claim if result is some(fault) {
-    blame.is_tooling_fault(catalog, tooling, name, position, fitting, fault)
+    faults_spec.is_tooling_fault(catalog, tooling, name, position, fitting, fault)
   }
 
   :one(part_name) = position.resolve(fitting) else return none
@@ -105,11 +109,11 @@ fn position_faults(catalog: Catalog, style: Style, fitting: Fitting) -> List<Fau
   claim every fault in result {
     concern_of(fault) is :part(name)
       and style.positions.get(name) is some(position)
-      and blame.is_position_fault(catalog, name, position, fitting, fault)
+      and faults_spec.is_position_fault(catalog, name, position, fitting, fault)
   }
 
   claim every name, position in style.positions {
-    buildable.is_filled(catalog, position, fitting) or covers(result, :part(name))
+    faults_spec.is_filled(catalog, position, fitting) or covers(result, :part(name))
   }
 
   claim result.all_distinct(concern_of)
@@ -121,11 +125,11 @@ fn fit_faults(catalog: Catalog, style: Style, fitting: Fitting) -> List<Fault> {
   claim every fault in result {
     concern_of(fault) is :fit(name)
       and style.fits.get(name) is some(fit)
-      and blame.is_fit_fault(catalog, style, name, fit, fitting, fault)
+      and faults_spec.is_fit_fault(catalog, style, name, fit, fitting, fault)
   }
 
   claim every name, fit in style.fits {
-    buildable.is_met(catalog, style, fit, fitting) or covers(result, :fit(name))
+    faults_spec.is_met(catalog, style, fit, fitting) or covers(result, :fit(name))
   }
 
   claim result.all_distinct(concern_of)
@@ -142,11 +146,11 @@ fn tooling_faults(
   claim every fault in result {
     concern_of(fault) is :tools(name)
       and style.positions.get(name) is some(position)
-      and blame.is_tooling_fault(catalog, tooling, name, position, fitting, fault)
+      and faults_spec.is_tooling_fault(catalog, tooling, name, position, fitting, fault)
   }
 
   claim every name, position in style.positions {
-    buildable.is_tooled(catalog, tooling, position, fitting) or covers(result, :tools(name))
+    faults_spec.is_tooled(catalog, tooling, position, fitting) or covers(result, :tools(name))
   }
 
   claim result.all_distinct(concern_of)
@@ -160,22 +164,22 @@ fn tooling_faults(
 fn assembly_faults(catalog: Catalog, style: Style, factory: Str, fitting: Fitting) -> List<Fault> {
   claim result.is_empty()
     == (catalog.factories.get(factory) is some(tooling)
-      and every _, position in style.positions { buildable.is_filled(catalog, position, fitting) }
-      and every _, fit in style.fits { buildable.is_met(catalog, style, fit, fitting) }
+      and every _, position in style.positions { faults_spec.is_filled(catalog, position, fitting) }
+      and every _, fit in style.fits { faults_spec.is_met(catalog, style, fit, fitting) }
       and every _, position in style.positions {
-        buildable.is_tooled(catalog, tooling, position, fitting)
+        faults_spec.is_tooled(catalog, tooling, position, fitting)
       })
 
   claim every fault in result {
-    blame.is_assembly_fault(catalog, style, factory, fitting, fault)
+    faults_spec.is_assembly_fault(catalog, style, factory, fitting, fault)
   }
 
   claim every fault: Fault {
-    if blame.is_assembly_fault(catalog, style, factory, fitting, fault) {
+    if faults_spec.is_assembly_fault(catalog, style, factory, fitting, fault) {
       covers(result, concern_of(fault))
     }
   } by {
-    blame.breaks_its_rule(catalog, style, factory, fitting, fault)
+    faults_spec.breaks_its_rule(catalog, style, factory, fitting, fault)
   }
 
   claim result.all_distinct(concern_of)
@@ -186,8 +190,8 @@ fn assembly_faults(catalog: Catalog, style: Style, factory: Str, fitting: Fittin
 }
 
 pub fn of_shoe(catalog: Catalog, shoe: Shoe) -> List<Fault> {
-  claim result.is_empty() == buildable.is_buildable(catalog, shoe)
-  claim blame.are_faults_of(catalog, shoe, result)
+  claim result.is_empty() == faults_spec.is_buildable(catalog, shoe)
+  claim faults_spec.are_faults_of(catalog, shoe, result)
 
   style = catalog.styles.get(shoe.style) else return [:unknown_style]
   match place(catalog, style, shoe) {
@@ -199,11 +203,13 @@ pub fn of_shoe(catalog: Catalog, shoe: Shoe) -> List<Fault> {
 // Finds the shoe's fault of one concern, without the cost of looking for its others.
 pub fn about(catalog: Catalog, shoe: Shoe, concern: Concern) -> Fault? {
   claim if result is some(fault) {
-    blame.has_fault(catalog, shoe, fault) and concern_of(fault) == concern
+    faults_spec.has_fault(catalog, shoe, fault) and concern_of(fault) == concern
   }
 
   claim every fault: Fault {
-    if blame.has_fault(catalog, shoe, fault) and concern_of(fault) == concern { result is not none }
+    if faults_spec.has_fault(catalog, shoe, fault) and concern_of(fault) == concern {
+      result is not none
+    }
   }
 
   style = catalog.styles.get(shoe.style)
@@ -222,17 +228,17 @@ fn assembly_fault(
   concern: Concern,
 ) -> Fault? {
   claim if result is some(fault) {
-    blame.is_assembly_fault(catalog, style, factory, fitting, fault)
+    faults_spec.is_assembly_fault(catalog, style, factory, fitting, fault)
       and concern_of(fault) == concern
   }
 
   claim every fault: Fault {
-    if blame.is_assembly_fault(catalog, style, factory, fitting, fault)
+    if faults_spec.is_assembly_fault(catalog, style, factory, fitting, fault)
         and concern_of(fault) == concern {
       result is not none
     }
   } by {
-    blame.breaks_its_rule(catalog, style, factory, fitting, fault)
+    faults_spec.breaks_its_rule(catalog, style, factory, fitting, fault)
   }
 
   match concern {

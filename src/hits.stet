@@ -1,11 +1,10 @@
 // Sorts the faults of single shoes by what they have in common, ready to be joined into ranges.
-import ./blame
-import ./buildable
 import ./catalog { Catalog, Shoe }
 import ./faults
 import ./orders { FailedShoe, Order, Pairs }
 import ./problems { Complaint, Kind, Problem, complaint_of, is_justified }
 import ./sizes { Rank }
+import ./specs/faults_spec
 
 // What the sizes of one range have in common.
 pub data Topic {
@@ -88,7 +87,7 @@ pub fn by_topic(
   }
 
   prove every complaint: Complaint {
-    if is_justified(catalog, complaint) { not buildable.is_buildable(catalog, complaint.shoe) }
+    if is_justified(catalog, complaint) { not faults_spec.is_buildable(catalog, complaint.shoe) }
   } by {
     problems.buildable_has_no_complaint(catalog, complaint)
   }
@@ -114,7 +113,7 @@ fn add_shoe(
   order: ProofOnly<Order>,
 ) {
   proved require order.shoes.get(failed.shoe) == failed.pairs,
-    blame.are_faults_of(catalog, failed.shoe, failed.faults)
+    faults_spec.are_faults_of(catalog, failed.shoe, failed.faults)
   proved require every complaint: Complaint {
     complaint.shoe != failed.shoe or not has_hit(catalog, found, complaint)
   }

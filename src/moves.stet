@@ -1,17 +1,17 @@
 // Decides which short shoes move to another factory, and which wait for tools.
 part proofs/moves
 
-import ./buildable { is_buildable }
 import ./catalog { Catalog, Shoe }
-import ./fates {
-  are_fates_of, could_take, is_as_good, is_best_choice, is_true_fate, is_within_reach,
-  is_within_room, pairs_moved_to, pairs_within_reach,
-}
 import ./orders { Order, Pairs }
 import ./parts { Tooling }
 import ./room_file { Room }
-import ./routing
-import ./shortage
+import ./specs/faults_spec { is_buildable }
+import ./specs/moves_spec {
+  are_fates_of, could_take, is_as_good, is_best_choice, is_true_fate, is_within_reach,
+  is_within_room, pairs_moved_to, pairs_within_reach,
+}
+import ./specs/standings_spec
+import ./specs/transfers_spec
 import ./standings { Standing, is_standing_of }
 
 // A waiting shoe comes with the tools that it lacks where it was ordered.
@@ -99,7 +99,7 @@ fn fate_of(
       == (catalog.factories.get(factory) is some(tooling)
         and every tool in tools { tooling.has(tool) })
   } by {
-    shortage.only_tools_matter(catalog, shoe, factory)
+    standings_spec.only_tools_matter(catalog, shoe, factory)
   }
 
   host = ranking.first_where(factory => {
@@ -171,7 +171,7 @@ fn pairs_tooled(tooling: Tooling, shoes: [AssessedShoe]) -> Int {
 
 // Whether the shoe is short where it is, and `to` could build it if it had room.
 pub fn is_movable(catalog: Catalog, shoe: Shoe, to: Text) -> Bool {
-  claim result == routing.could_move(catalog, shoe, to)
+  claim result == transfers_spec.could_move(catalog, shoe, to)
 
   :short(tools) = standings.of(catalog, shoe) else return false
   catalog.factories.get(to) is some(tooling) and has_all(tooling, tools)

@@ -1,8 +1,7 @@
 // An order, and the count of its pairs that can't be built.
-import ./blame { are_faults_of }
-import ./buildable { is_buildable }
 import ./catalog { Catalog, Shoe }
 import ./faults { Fault }
+import ./specs/faults_spec { are_faults_of, is_buildable }
 
 pub type Pairs = Int where it >= 0
 

@@ -1,16 +1,16 @@
 // Where to move pairs and which tools to get, as it's printed.
-import ./buildable { is_buildable }
 import ./catalog { Catalog }
-import ./fates { are_fates_of }
-import ./freeing { are_needed_as_said, frees_as_said, waiting_pairs }
 import ./moves { PlannedShoe }
 import ./order_file
 import ./orders { Order, Pairs }
 import ./purchases { Purchase }
 import ./revision
 import ./room_file { Room }
-import ./routing { are_lines_of }
 import ./sheets { Sheet }
+import ./specs/faults_spec { is_buildable }
+import ./specs/moves_spec { are_fates_of }
+import ./specs/purchases_spec { are_needed_as_said, frees_as_said, waiting_pairs }
+import ./specs/transfers_spec { are_lines_of }
 import ./transfers { Transfer }
 
 pub data Totals { ready: Pairs = 0, moved: Pairs = 0, waiting: Pairs = 0, blocked: Pairs = 0 }

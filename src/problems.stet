@@ -1,12 +1,11 @@
 // Puts a fault into words.
-import ./blame { Concern, are_faults_of, concern_of, has_fault }
-import ./buildable
 import ./catalog { Catalog, Shoe, Style }
-import ./faults { Fault, Joint }
+import ./faults { Concern, Fault, Joint }
 import ./fits { Measure }
 import ./molds { Sharing, has_shared_mold }
 import ./parts { Millimeters }
 import ./sizes { Scale }
+import ./specs/faults_spec { are_faults_of, concern_of, has_fault }
 
 // Problems that start at the same size are reported in this order.
 pub table Kind    | title: Str {
@@ -275,12 +274,12 @@ proof fn one_kind_for_each_concern(catalog: Catalog, shoe: Shoe, a: Fault, b: Fa
 }
 
 pub proof fn buildable_has_no_complaint(catalog: Catalog, complaint: Complaint) {
-  claim not (buildable.is_buildable(catalog, complaint.shoe) and is_justified(catalog, complaint))
+  claim not (faults_spec.is_buildable(catalog, complaint.shoe) and is_justified(catalog, complaint))
 
   prove every fault: Fault {
-    not (buildable.is_buildable(catalog, complaint.shoe)
+    not (faults_spec.is_buildable(catalog, complaint.shoe)
       and has_fault(catalog, complaint.shoe, fault))
   } by {
-    blame.buildable_has_no_fault(catalog, complaint.shoe, fault)
+    faults_spec.buildable_has_no_fault(catalog, complaint.shoe, fault)
   }
 }

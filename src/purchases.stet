@@ -1,17 +1,17 @@
 // The tools to get for the shoes that are waiting.
 part proofs/purchases
 
-import ./buildable { is_buildable }
 import ./catalog { Catalog }
-import ./fates { is_true_fate }
-import ./freeing {
-  are_needed_as_said, buildable_waiting_pairs, frees_as_said, have_got, is_listed, lacks,
-  pairs_lacking, waiting_pairs,
-}
 import ./moves { PlannedShoe }
 import ./orders { Pairs }
 import ./parts { Tooling }
-import ./shortage
+import ./specs/faults_spec { is_buildable }
+import ./specs/moves_spec { is_true_fate }
+import ./specs/purchases_spec {
+  are_needed_as_said, buildable_waiting_pairs, frees_as_said, have_got, is_listed, lacks,
+  pairs_lacking, waiting_pairs,
+}
+import ./specs/standings_spec
 
 // A tool that a factory lacks.
 pub data Want { factory: Text, tool: Text }

@@ -1,11 +1,11 @@
 // The outcome of a check, as it's printed.
 import json { Json }
-import ./accounting { is_named, is_true_account }
-import ./buildable { is_buildable }
 import ./catalog { Catalog, Shoe }
 import ./failures { Detail, Failure }
 import ./orders { Order, Pairs }
 import ./sizes { span_name }
+import ./specs/failures_spec { is_named, is_true_account }
+import ./specs/faults_spec { is_buildable }
 
 pub data Report { ordered_pairs: Pairs, affected_pairs: Pairs, failures: List<Failure> }
 Report is Json
@@ -29,7 +29,7 @@ pub fn of(catalog: Catalog, order: Order) -> Report {
 
   verdict = order.check(catalog)
   listed = failures.of(catalog, verdict.failed, proof_only(order))
-  proof accounting.names_the_failed(catalog, order, verdict.failed, listed)
+  proof failures_spec.names_the_failed(catalog, order, verdict.failed, listed)
   Report {
     ordered_pairs: verdict.ordered_pairs,
     affected_pairs: verdict.affected_pairs,

@@ -2,13 +2,13 @@
 part proofs/transfers
 
 import ./catalog { Catalog, Shoe }
-import ./fates { are_shoes_of }
 import ./moves { PlannedShoe }
 import ./orders { Order, Pairs }
 import ./ranges { Range }
-import ./routing { are_lines_of, could_move, is_true_line, shoe_in, takes_in }
 import ./series { Series, are_ordered_sizes }
 import ./sizes { Rank, Scale, span_name }
+import ./specs/moves_spec { are_shoes_of }
+import ./specs/transfers_spec { are_lines_of, could_move, is_true_line, shoe_in, takes_in }
 
 // What the sizes of one range have in common.
 pub data Route { style: Text, width: Text, scale: Text, from: Text, to: Text }

@@ -1,11 +1,11 @@
 // What it means for a list of "Move" lines to be a true account of the moves. None of this runs.
 // The code in transfers.stet is proved against it.
-import ./buildable { is_buildable }
-import ./catalog { Catalog, Shoe }
-import ./moves { PlannedShoe }
-import ./orders { Order }
-import ./shortage { is_short }
-import ./transfers { Transfer }
+import ../catalog { Catalog, Shoe }
+import ../moves { PlannedShoe }
+import ../orders { Order }
+import ../transfers { Transfer }
+import ./faults_spec { is_buildable }
+import ./standings_spec { is_short }
 
 // Each moved shoe is in exactly one line, and no other ordered shoe is in any.
 pub spec fn are_lines_of(

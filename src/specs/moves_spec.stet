@@ -1,11 +1,11 @@
 // What it means for each shoe of an order to have the right fate. None of this runs. The code in
 // moves.stet is proved against it.
-import ./buildable { is_buildable }
-import ./catalog { Catalog, Shoe }
-import ./moves { PlannedShoe }
-import ./orders { Order }
-import ./room_file { Room }
-import ./shortage { is_short, lacks_just }
+import ../catalog { Catalog, Shoe }
+import ../moves { PlannedShoe }
+import ../orders { Order }
+import ../room_file { Room }
+import ./faults_spec { is_buildable }
+import ./standings_spec { is_short, lacks_just }
 
 pub spec fn are_fates_of(
   catalog: Catalog,

@@ -1,11 +1,10 @@
 // What it means for a shoe to be short, and to need some tools. None of this runs. The code in
 // standings.stet is proved against it.
-import ./blame { has_fault }
-import ./buildable { is_buildable, is_built_as, is_filled, is_met, is_tooled }
-import ./catalog { Catalog, Shoe, Style }
-import ./faults { Fault }
-import ./parts { Tooling }
-import ./positions { Fitting }
+import ../catalog { Catalog, Shoe, Style }
+import ../faults { Fault }
+import ../parts { Tooling }
+import ../positions { Fitting }
+import ./faults_spec { has_fault, is_buildable, is_built_as, is_filled, is_met, is_tooled }
 
 // Missing tooling is the shoe's only kind of fault.
 pub spec fn is_short(catalog: Catalog, shoe: Shoe) -> Bool {

@@ -1,10 +1,10 @@
 // What it means for a list of tools to free the pairs that it says. None of this runs. The code in
 // purchases.stet is proved against it.
-import ./buildable { is_buildable }
-import ./catalog { Catalog }
-import ./moves { PlannedShoe }
-import ./parts { Tooling }
-import ./purchases { Purchase, Want }
+import ../catalog { Catalog }
+import ../moves { PlannedShoe }
+import ../parts { Tooling }
+import ../purchases { Purchase, Want }
+import ./faults_spec { is_buildable }
 
 // Getting the tools down to any line frees as many pairs as those lines say.
 pub spec fn frees_as_said(catalog: Catalog, planned: [PlannedShoe], listed: [Purchase]) -> Bool {

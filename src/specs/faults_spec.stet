@@ -1,15 +1,67 @@
-// What it means for a fault to be true of a shoe, down to the position, parts and tools that it
-// names. None of these functions runs. The code in faults.stet is proved against them.
-import ./buildable { is_built_as, is_filled, is_met, is_tooled }
-import ./catalog { Catalog, Shoe, Style }
-import ./faults { Fault, Joint }
-import ./fits { Fit, is_outcome }
-import ./parts { Tooling, are_lacking }
-import ./positions { Fitting, Position, lists_nothing, lists_only, lists_several }
-import ./sizes { Lookup, has_no_entry, has_conflict }
+// What it means for a shoe to be buildable, in the words of SPEC.md, and then for a fault to be
+// true of it, down to the position, parts and tools that it names. None of this runs. faults.stet
+// is proved to find just these faults, and to find none exactly when the shoe is buildable.
+import ../catalog { Catalog, Shoe, Style }
+import ../faults { Concern, Fault, Joint }
+import ../fits { Fit, fit_together, is_outcome }
+import ../parts { Tooling, are_lacking, can_make }
+import ../positions { Fitting, Position, lists_nothing, lists_only, lists_several }
+import ../sizes { Lookup, converts_to, has_conflict, has_no_entry }
 
-// What a fault is about. A shoe has at most one fault for each concern.
-pub type Concern = placement | factory | part(position: Text) | fit(Text) | tools(position: Text)
+pub spec fn is_buildable(catalog: Catalog, shoe: Shoe) -> Bool {
+  style = catalog.styles.get(shoe.style) else return false
+  tooling = catalog.factories.get(shoe.factory) else return false
+  any fitting: Fitting {
+    is_built_as(catalog, style, shoe, fitting)
+      and every _, position in style.positions { is_filled(catalog, position, fitting) }
+      and every _, fit in style.fits { is_met(catalog, style, fit, fitting) }
+      and every _, position in style.positions { is_tooled(catalog, tooling, position, fitting) }
+  }
+}
+
+// The style is made in the ordered width, and the tables convert the ordered size to just this one.
+pub spec fn is_built_as(catalog: Catalog, style: Style, shoe: Shoe, fitting: Fitting) -> Bool {
+  scale = catalog.scales.get(shoe.scale) else return false
+  from_size = scale.labels.find(shoe.size) else return false
+  lookup = Lookup { from_scale: shoe.scale, from_size, to_scale: style.scale }
+  converts_to(catalog.conversions, lookup, fitting.size)
+    and fitting.width == shoe.width
+    and style.widths.has(shoe.width)
+}
+
+// The position has exactly one part, which exists. One that's optional may have none instead.
+pub spec fn is_filled(catalog: Catalog, position: Position, fitting: Fitting) -> Bool {
+  if lists_nothing(position, fitting) { return not position.is_required }
+  any part: Text {
+    lists_only(position, fitting, part) and catalog.parts.has(part)
+  }
+}
+
+// Whichever actual parts fill the fit's two positions, they fit together.
+pub spec fn is_met(catalog: Catalog, style: Style, fit: Fit, fitting: Fitting) -> Bool {
+  first_position = style.positions.get(fit.first.position) else return false
+  second_position = style.positions.get(fit.second.position) else return false
+  every first_name, first in catalog.parts {
+    every second_name, second in catalog.parts {
+      if lists_only(first_position, fitting, first_name)
+          and lists_only(second_position, fitting, second_name) {
+        fit_together(fit, first, second)
+      }
+    }
+  }
+}
+
+// Whichever actual part fills the position, the factory can make it.
+pub spec fn is_tooled(
+  catalog: Catalog,
+  tooling: Tooling,
+  position: Position,
+  fitting: Fitting,
+) -> Bool {
+  every name, part in catalog.parts {
+    if lists_only(position, fitting, name) { can_make(tooling, part) }
+  }
+}
 
 pub spec fn concern_of(fault: Fault) -> Concern {
   match fault {
@@ -135,7 +187,7 @@ pub spec fn is_tooling_fault(
     and are_lacking(tooling, part, tools)
 }
 
-// The two definitions agree: what a fault is about breaks that part of buildable.stet's.
+// The two definitions agree: what a fault is about breaks that part of `is_buildable`.
 pub proof fn breaks_its_rule(
   catalog: Catalog,
   style: Style,
@@ -157,13 +209,13 @@ pub proof fn breaks_its_rule(
 }
 
 pub proof fn buildable_has_no_fault(catalog: Catalog, shoe: Shoe, fault: Fault) {
-  claim not (buildable.is_buildable(catalog, shoe) and has_fault(catalog, shoe, fault))
+  claim not (is_buildable(catalog, shoe) and has_fault(catalog, shoe, fault))
 
   if catalog.styles.get(shoe.style) is some(style) {
     prove every fitting: Fitting {
       if is_built_as(catalog, style, shoe, fitting)
           and is_assembly_fault(catalog, style, shoe.factory, fitting, fault) {
-        not buildable.is_buildable(catalog, shoe)
+        not is_buildable(catalog, shoe)
       }
     } by {
       breaks_its_rule(catalog, style, shoe.factory, fitting, fault)

@@ -1,10 +1,10 @@
 // What it means for a list of failures to be a true account of an order. None of this runs. The
 // code in failures.stet is proved against it.
-import ./buildable { is_buildable }
-import ./catalog { Catalog, Shoe }
-import ./failures { Failure }
-import ./orders { FailedShoe, Order }
-import ./problems { Complaint, is_justified }
+import ../catalog { Catalog, Shoe }
+import ../failures { Failure }
+import ../orders { FailedShoe, Order }
+import ../problems { Complaint, is_justified }
+import ./faults_spec { is_buildable }
 
 pub spec fn is_true_account(catalog: Catalog, order: Order, listed: [Failure]) -> Bool {
   are_true_and_apart(catalog, order, listed) and every complaint: Complaint {

@@ -50,7 +50,7 @@ pub fn of(catalog: Catalog, failed: [FailedShoe], order: ProofOnly<Order>) -> Li
     }
 
     more = of_topic(catalog, topic, found, order)
-    proof failures_spec.join(catalog, order, listed, more)
+    proof join(catalog, order, listed, more)
     listed.append(more)
   }
 

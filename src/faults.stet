@@ -1,10 +1,16 @@
 // Finds every reason why one shoe can't be built.
+part proofs/faults
+
 import ./catalog { Catalog, Shoe, Style }
 import ./fits { Fit }
 import ./parts { Millimeters, Tooling }
 import ./positions { Fitting, Position }
 import ./sizes { Lookup, Rank }
-import ./specs/faults_spec { concern_of, covers }
+import ./specs/faults_spec {
+  are_faults_of, concern_of, covers, has_fault, is_assembly_fault, is_buildable, is_built_as,
+  is_filled, is_fit_fault, is_met, is_placement_fault, is_position_fault, is_tooled,
+  is_tooling_fault,
+}
 
 pub type Fault =
   | unknown_style
@@ -32,13 +38,10 @@ pub type Placement = placed(Fitting) | unplaced(Fault)
 
 pub fn place(catalog: Catalog, style: Style, shoe: Shoe) -> Placement {
   claim every fitting: Fitting {
-    (result is :placed(found) and found == fitting)
-      == faults_spec.is_built_as(catalog, style, shoe, fitting)
+    (result is :placed(found) and found == fitting) == is_built_as(catalog, style, shoe, fitting)
   }
 
-  claim if result is :unplaced(fault) {
-    faults_spec.is_placement_fault(catalog, style, shoe, fault)
-  }
+  claim if result is :unplaced(fault) { is_placement_fault(catalog, style, shoe, fault) }
 
   scale = catalog.scales.get(shoe.scale) else return :unplaced(:unknown_size)
   from_size = scale.labels.find(shoe.size) else return :unplaced(:unknown_size)
@@ -52,10 +55,8 @@ pub fn place(catalog: Catalog, style: Style, shoe: Shoe) -> Placement {
 }
 
 fn position_fault(catalog: Catalog, name: Str, position: Position, fitting: Fitting) -> Fault? {
-  claim (result is none) == faults_spec.is_filled(catalog, position, fitting)
-  claim if result is some(fault) {
-    faults_spec.is_position_fault(catalog, name, position, fitting, fault)
-  }
+  claim (result is none) == is_filled(catalog, position, fitting)
+  claim if result is some(fault) { is_position_fault(catalog, name, position, fitting, fault) }
 
   match position.resolve(fitting) {
     :one(part) => if catalog.parts.has(part) { none } else { :unknown_part(name, part) }
@@ -68,10 +69,9 @@ fn position_fault(catalog: Catalog, name: Str, position: Position, fitting: Fitt
 // already a fault or the position is optional.
 fn fit_fault(catalog: Catalog, style: Style, name: Str, fit: Fit, fitting: Fitting) -> Fault? {
   require style.positions.has(fit.first.position), style.positions.has(fit.second.position)
-  claim (result is none) == faults_spec.is_met(catalog, style, fit, fitting)
+  claim (result is none) == is_met(catalog, style, fit, fitting)
   claim if result is some(fault) {
-    concern_of(fault) == :fit(name)
-      and faults_spec.is_fit_fault(catalog, style, name, fit, fitting, fault)
+    concern_of(fault) == :fit(name) and is_fit_fault(catalog, style, name, fit, fitting, fault)
   }
 
   :one(first_part) = style.positions[fit.first.position].resolve(fitting) else return none
@@ -94,9 +94,9 @@ fn tooling_fault(
   position: Position,
   fitting: Fitting,
 ) -> Fault? {
-  claim (result is none) == faults_spec.is_tooled(catalog, tooling, position, fitting)
+  claim (result is none) == is_tooled(catalog, tooling, position, fitting)
   claim if result is some(fault) {
-    faults_spec.is_tooling_fault(catalog, tooling, name, position, fitting, fault)
+    is_tooling_fault(catalog, tooling, name, position, fitting, fault)
   }
 
   :one(part_name) = position.resolve(fitting) else return none
@@ -109,11 +109,11 @@ fn position_faults(catalog: Catalog, style: Style, fitting: Fitting) -> List<Fau
   claim every fault in result {
     concern_of(fault) is :part(name)
       and style.positions.get(name) is some(position)
-      and faults_spec.is_position_fault(catalog, name, position, fitting, fault)
+      and is_position_fault(catalog, name, position, fitting, fault)
   }
 
   claim every name, position in style.positions {
-    faults_spec.is_filled(catalog, position, fitting) or covers(result, :part(name))
+    is_filled(catalog, position, fitting) or covers(result, :part(name))
   }
 
   claim result.all_distinct(concern_of)
@@ -125,11 +125,11 @@ fn fit_faults(catalog: Catalog, style: Style, fitting: Fitting) -> List<Fault> {
   claim every fault in result {
     concern_of(fault) is :fit(name)
       and style.fits.get(name) is some(fit)
-      and faults_spec.is_fit_fault(catalog, style, name, fit, fitting, fault)
+      and is_fit_fault(catalog, style, name, fit, fitting, fault)
   }
 
   claim every name, fit in style.fits {
-    faults_spec.is_met(catalog, style, fit, fitting) or covers(result, :fit(name))
+    is_met(catalog, style, fit, fitting) or covers(result, :fit(name))
   }
 
   claim result.all_distinct(concern_of)
@@ -146,11 +146,11 @@ fn tooling_faults(
   claim every fault in result {
     concern_of(fault) is :tools(name)
       and style.positions.get(name) is some(position)
-      and faults_spec.is_tooling_fault(catalog, tooling, name, position, fitting, fault)
+      and is_tooling_fault(catalog, tooling, name, position, fitting, fault)
   }
 
   claim every name, position in style.positions {
-    faults_spec.is_tooled(catalog, tooling, position, fitting) or covers(result, :tools(name))
+    is_tooled(catalog, tooling, position, fitting) or covers(result, :tools(name))
   }
 
   claim result.all_distinct(concern_of)
@@ -164,22 +164,18 @@ fn tooling_faults(
 fn assembly_faults(catalog: Catalog, style: Style, factory: Str, fitting: Fitting) -> List<Fault> {
   claim result.is_empty()
     == (catalog.factories.get(factory) is some(tooling)
-      and every _, position in style.positions { faults_spec.is_filled(catalog, position, fitting) }
-      and every _, fit in style.fits { faults_spec.is_met(catalog, style, fit, fitting) }
-      and every _, position in style.positions {
-        faults_spec.is_tooled(catalog, tooling, position, fitting)
-      })
+      and every _, position in style.positions { is_filled(catalog, position, fitting) }
+      and every _, fit in style.fits { is_met(catalog, style, fit, fitting) }
+      and every _, position in style.positions { is_tooled(catalog, tooling, position, fitting) })
 
-  claim every fault in result {
-    faults_spec.is_assembly_fault(catalog, style, factory, fitting, fault)
-  }
+  claim every fault in result { is_assembly_fault(catalog, style, factory, fitting, fault) }
 
   claim every fault: Fault {
-    if faults_spec.is_assembly_fault(catalog, style, factory, fitting, fault) {
+    if is_assembly_fault(catalog, style, factory, fitting, fault) {
       covers(result, concern_of(fault))
     }
   } by {
-    faults_spec.breaks_its_rule(catalog, style, factory, fitting, fault)
+    breaks_its_rule(catalog, style, factory, fitting, fault)
   }
 
   claim result.all_distinct(concern_of)
@@ -190,8 +186,8 @@ fn assembly_faults(catalog: Catalog, style: Style, factory: Str, fitting: Fittin
 }
 
 pub fn of_shoe(catalog: Catalog, shoe: Shoe) -> List<Fault> {
-  claim result.is_empty() == faults_spec.is_buildable(catalog, shoe)
-  claim faults_spec.are_faults_of(catalog, shoe, result)
+  claim result.is_empty() == is_buildable(catalog, shoe)
+  claim are_faults_of(catalog, shoe, result)
 
   style = catalog.styles.get(shoe.style) else return [:unknown_style]
   match place(catalog, style, shoe) {
@@ -203,13 +199,11 @@ pub fn of_shoe(catalog: Catalog, shoe: Shoe) -> List<Fault> {
 // Finds the shoe's fault of one concern, without the cost of looking for its others.
 pub fn about(catalog: Catalog, shoe: Shoe, concern: Concern) -> Fault? {
   claim if result is some(fault) {
-    faults_spec.has_fault(catalog, shoe, fault) and concern_of(fault) == concern
+    has_fault(catalog, shoe, fault) and concern_of(fault) == concern
   }
 
   claim every fault: Fault {
-    if faults_spec.has_fault(catalog, shoe, fault) and concern_of(fault) == concern {
-      result is not none
-    }
+    if has_fault(catalog, shoe, fault) and concern_of(fault) == concern { result is not none }
   }
 
   style = catalog.styles.get(shoe.style)
@@ -228,17 +222,15 @@ fn assembly_fault(
   concern: Concern,
 ) -> Fault? {
   claim if result is some(fault) {
-    faults_spec.is_assembly_fault(catalog, style, factory, fitting, fault)
-      and concern_of(fault) == concern
+    is_assembly_fault(catalog, style, factory, fitting, fault) and concern_of(fault) == concern
   }
 
   claim every fault: Fault {
-    if faults_spec.is_assembly_fault(catalog, style, factory, fitting, fault)
-        and concern_of(fault) == concern {
+    if is_assembly_fault(catalog, style, factory, fitting, fault) and concern_of(fault) == concern {
       result is not none
     }
   } by {
-    faults_spec.breaks_its_rule(catalog, style, factory, fitting, fault)
+    breaks_its_rule(catalog, style, factory, fitting, fault)
   }
 
   match concern {

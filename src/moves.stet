@@ -10,7 +10,6 @@ import ./specs/moves_spec {
   are_fates_of, could_take, is_as_good, is_best_choice, is_true_fate, is_within_reach,
   is_within_room, pairs_moved_to, pairs_within_reach,
 }
-import ./specs/standings_spec
 import ./specs/transfers_spec
 import ./standings { Standing, is_standing_of }
 
@@ -99,7 +98,7 @@ fn fate_of(
       == (catalog.factories.get(factory) is some(tooling)
         and every tool in tools { tooling.has(tool) })
   } by {
-    standings_spec.only_tools_matter(catalog, shoe, factory)
+    standings.only_tools_matter(catalog, shoe, factory)
   }
 
   host = ranking.first_where(factory => {

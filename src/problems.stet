@@ -280,6 +280,6 @@ pub proof fn buildable_has_no_complaint(catalog: Catalog, complaint: Complaint) 
     not (faults_spec.is_buildable(catalog, complaint.shoe)
       and has_fault(catalog, complaint.shoe, fault))
   } by {
-    faults_spec.buildable_has_no_fault(catalog, complaint.shoe, fault)
+    faults.buildable_has_no_fault(catalog, complaint.shoe, fault)
   }
 }

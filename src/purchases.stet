@@ -11,7 +11,7 @@ import ./specs/purchases_spec {
   are_needed_as_said, buildable_waiting_pairs, frees_as_said, have_got, is_listed, lacks,
   pairs_lacking, waiting_pairs,
 }
-import ./specs/standings_spec
+import ./standings
 
 // A tool that a factory lacks.
 pub data Want { factory: Text, tool: Text }

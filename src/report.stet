@@ -1,10 +1,13 @@
 // The outcome of a check, as it's printed.
+part proofs/report
+
 import json { Json }
 import ./catalog { Catalog, Shoe }
 import ./failures { Detail, Failure }
-import ./orders { Order, Pairs }
+import ./orders { FailedShoe, Order, Pairs }
+import ./problems { Complaint, is_justified }
 import ./sizes { span_name }
-import ./specs/failures_spec { is_named, is_true_account }
+import ./specs/failures_spec { is_named, is_reported, is_true_account }
 import ./specs/faults_spec { is_buildable }
 
 pub data Report { ordered_pairs: Pairs, affected_pairs: Pairs, failures: List<Failure> }
@@ -29,7 +32,7 @@ pub fn of(catalog: Catalog, order: Order) -> Report {
 
   verdict = order.check(catalog)
   listed = failures.of(catalog, verdict.failed, proof_only(order))
-  proof failures_spec.names_the_failed(catalog, order, verdict.failed, listed)
+  proof names_the_failed(catalog, order, verdict.failed, listed)
   Report {
     ordered_pairs: verdict.ordered_pairs,
     affected_pairs: verdict.affected_pairs,

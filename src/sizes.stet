@@ -1,5 +1,6 @@
 // Size scales, and the tables that convert between them. A size is a label and not a number, so
 // there's nothing to round or interpolate, and scales such as 12K, 13K, 1, 2 work like any other.
+part proofs/sizes
 
 // A size's place in its scale, where the smallest is 0.
 pub type Rank = Size
@@ -8,10 +9,6 @@ pub data Scale {
   name: Text,
   labels: List<Text>,  // from the smallest size to the largest
 } where Set.of(labels).size == labels.size
-
-pub proof fn labels_have_their_ranks(scale: Scale) {
-  claim every rank, label in scale.labels { scale.labels.find(label) == rank }
-}
 
 pub fn Scale.name_of(self, size: Rank) -> Text { "{@name} {@labels[size]}" }
 

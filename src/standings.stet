@@ -1,10 +1,12 @@
 // Whether a shoe can be built as it was ordered, only lacks tools, or has some other fault.
+part proofs/standings
+
 import ./catalog { Catalog, Shoe, Style }
 import ./faults
 import ./parts { Tooling }
 import ./positions { Fitting }
-import ./specs/faults_spec { is_buildable, is_tooled }
-import ./specs/standings_spec { is_short, needs_just }
+import ./specs/faults_spec { is_buildable, is_built_as, is_filled, is_met, is_tooled }
+import ./specs/standings_spec { is_buildable_with, is_short, needs_just }
 
 // A short shoe comes with all the tools that it needs, including those that its factory has.
 pub type Standing = ready | short(tools: List<Text>) | blocked
@@ -29,7 +31,7 @@ pub fn of(catalog: Catalog, shoe: Shoe) -> Standing {
   style = catalog.styles[shoe.style]
   :placed(fitting) =
     faults.place(catalog, style, shoe) else panic("only a shoe that has a place can lack tools")
-  proof standings_spec.lacks_only_tools(catalog, style, shoe, fitting)
+  proof lacks_only_tools(catalog, style, shoe, fitting)
   :short(tools_for(catalog, style, fitting))
 }
 

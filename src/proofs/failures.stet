@@ -216,3 +216,16 @@ proof fn runs_are_topic(
     run_is_true_range(catalog, order, topic, pairs, runs[i], made)
   }
 }
+
+pub proof fn join(catalog: Catalog, order: Order, a: [Failure], b: [Failure]) {
+  require are_true_and_apart(catalog, order, a), are_true_and_apart(catalog, order, b)
+  require every complaint: Complaint {
+    not (is_reported(catalog, order, a, complaint) and is_reported(catalog, order, b, complaint))
+  }
+
+  claim are_true_and_apart(catalog, order, a + b)
+  claim every complaint: Complaint {
+    is_reported(catalog, order, a + b, complaint)
+      == (is_reported(catalog, order, a, complaint) or is_reported(catalog, order, b, complaint))
+  }
+}

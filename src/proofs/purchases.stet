@@ -32,7 +32,7 @@ proof fn covered_is_buildable(
     == (planned.fate is :waiting(_)
       and is_buildable(Catalog { ..catalog, factories }, planned.shoe))
 
-  standings_spec.only_tools_change(catalog, factories, planned.shoe)
+  standings.only_tools_change(catalog, factories, planned.shoe)
 }
 
 proof fn covered_is_freed(

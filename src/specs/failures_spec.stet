@@ -2,9 +2,8 @@
 // code in failures.stet is proved against it.
 import ../catalog { Catalog, Shoe }
 import ../failures { Failure }
-import ../orders { FailedShoe, Order }
+import ../orders { Order }
 import ../problems { Complaint, is_justified }
-import ./faults_spec { is_buildable }
 
 pub spec fn is_true_account(catalog: Catalog, order: Order, listed: [Failure]) -> Bool {
   are_true_and_apart(catalog, order, listed) and every complaint: Complaint {
@@ -97,48 +96,4 @@ pub spec fn sizes_of(catalog: Catalog, failure: Failure) -> [Text] {
 pub spec fn complaint_in(failure: Failure, size: Text) -> Complaint {
   Failure { style, factory, scale, width, kind, subject, .. } = failure
   Complaint { shoe: Shoe { style, factory, scale, size, width }, kind, subject }
-}
-
-pub proof fn join(catalog: Catalog, order: Order, a: [Failure], b: [Failure]) {
-  require are_true_and_apart(catalog, order, a), are_true_and_apart(catalog, order, b)
-  require every complaint: Complaint {
-    not (is_reported(catalog, order, a, complaint) and is_reported(catalog, order, b, complaint))
-  }
-
-  claim are_true_and_apart(catalog, order, a + b)
-  claim every complaint: Complaint {
-    is_reported(catalog, order, a + b, complaint)
-      == (is_reported(catalog, order, a, complaint) or is_reported(catalog, order, b, complaint))
-  }
-}
-
-pub proof fn names_the_failed(
-  catalog: Catalog,
-  order: Order,
-  failed: [FailedShoe],
-  listed: [Failure],
-) {
-  require order.fails_as(catalog, failed), is_true_account(catalog, order, listed)
-  claim every shoe: Shoe {
-    not (is_buildable(catalog, shoe) and is_named(catalog, listed, shoe))
-  }
-
-  claim every shoe, _ in order.shoes {
-    is_buildable(catalog, shoe) or is_named(catalog, listed, shoe)
-  }
-
-  prove every complaint: Complaint {
-    not (is_buildable(catalog, complaint.shoe) and is_justified(catalog, complaint))
-  } by {
-    problems.buildable_has_no_complaint(catalog, complaint)
-  }
-
-  prove every each in failed { is_named(catalog, listed, each.shoe) } by {
-    prove is_reported(
-      catalog,
-      order,
-      listed,
-      problems.complaint_of(catalog, each.shoe, each.faults[0]),
-    )
-  }
 }

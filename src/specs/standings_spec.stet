@@ -1,6 +1,6 @@
 // What it means for a shoe to be short, and to need some tools. None of this runs. The code in
 // standings.stet is proved against it.
-import ../catalog { Catalog, Shoe, Style }
+import ../catalog { Catalog, Shoe }
 import ../faults { Fault }
 import ../parts { Tooling }
 import ../positions { Fitting }
@@ -42,28 +42,4 @@ pub spec fn lacks_just(catalog: Catalog, shoe: Shoe, lacking: [Text]) -> Bool {
         is_buildable_with(catalog, shoe, tooling) == every tool in lacking { tooling.has(tool) }
       }
     }
-}
-
-// Where a shoe is built makes no difference, apart from the tools that are there.
-pub proof fn only_tools_matter(catalog: Catalog, shoe: Shoe, factory: Text) {
-  claim is_buildable(catalog, Shoe { ..shoe, factory })
-    == (catalog.factories.get(factory) is some(tooling)
-      and is_buildable_with(catalog, shoe, tooling))
-}
-
-pub proof fn lacks_only_tools(catalog: Catalog, style: Style, shoe: Shoe, fitting: Fitting) {
-  require catalog.styles.get(shoe.style) is some(named) and identical(named, style),
-    is_built_as(catalog, style, shoe, fitting)
-  require every _, position in style.positions { is_filled(catalog, position, fitting) }
-  require every _, fit in style.fits { is_met(catalog, style, fit, fitting) }
-  claim every tooling: Tooling {
-    is_buildable_with(catalog, shoe, tooling)
-      == every _, position in style.positions { is_tooled(catalog, tooling, position, fitting) }
-  }
-}
-
-// The same is true once factories have got more tools.
-pub proof fn only_tools_change(catalog: Catalog, factories: Map<Text, Tooling>, shoe: Shoe) {
-  claim is_buildable(Catalog { ..catalog, factories }, shoe)
-    == (factories.get(shoe.factory) is some(tooling) and is_buildable_with(catalog, shoe, tooling))
 }

@@ -6,6 +6,7 @@ import ./hits { Hits, Topic, is_in_place, key_of, topic_of }
 import ./orders { FailedShoe, Order, Pairs }
 import ./problems { Complaint, Kind, is_justified }
 import ./ranges { Range }
+import ./series { Series }
 import ./sizes { Rank }
 import ./specs/failures_spec {
   are_true_and_apart, complaint_in, could_grow, is_due, is_reported, is_true_account, is_true_range,
@@ -78,7 +79,7 @@ fn of_topic(catalog: Catalog, topic: Topic, found: Hits, order: ProofOnly<Order>
   labels: List<Text> = if topic.stray_size is some(label) {
     [label]
   } else {
-    catalog.scales[topic.scale].labels
+    catalog.scales[topic.series.scale].labels
   }
 
   var pairs = List.filled(labels.size, 0)
@@ -129,10 +130,10 @@ fn failure(catalog: Catalog, topic: Topic, labels: [Text], found: Hits, range: R
   claim is_made_from(topic, labels, range, result)
 
   Failure {
-    style: topic.style,
-    factory: topic.factory,
-    width: topic.width,
-    scale: topic.scale,
+    style: topic.series.style,
+    factory: topic.series.factory,
+    width: topic.series.width,
+    scale: topic.series.scale,
     first_size: labels[range.first],
     last_size: labels[range.last],
     pairs: range.pairs,

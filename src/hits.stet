@@ -3,23 +3,20 @@ import ./catalog { Catalog, Shoe }
 import ./faults
 import ./orders { FailedShoe, Order, Pairs }
 import ./problems { Complaint, Kind, Problem, complaint_of, is_justified }
+import ./series { Series }
 import ./sizes { Rank }
 import ./specs/faults_spec
 
 // What the sizes of one range have in common.
 pub data Topic {
-  style: Text,
-  factory: Text,
-  width: Text,
-  scale: Text,
+  series: Series,
   stray_size: Text?,  // A size that's in no scale has no neighbors, so it's a topic of its own.
   kind: Kind,
   subject: Text?,
 }
 
 pub fn Topic.complaint(self, size: Str) -> Complaint {
-  shoe = Shoe { style: @style, factory: @factory, scale: @scale, size, width: @width }
-  Complaint { shoe, kind: @kind, subject: @subject }
+  Complaint { shoe: @series.shoe(size), kind: @kind, subject: @subject }
 }
 
 // A topic in one size.
@@ -29,17 +26,9 @@ pub data Hit { pairs: Pairs, built_size: Text?, problem: Problem }
 pub type Hits = Map<Rank, Hit>
 
 pub spec fn topic_of(catalog: Catalog, complaint: Complaint) -> Topic {
-  Shoe { style, factory, scale, size, width } = complaint.shoe
-  stray_size: Text? = if catalog.rank_of(scale, size) is none { size } else { none }
-  Topic {
-    style,
-    factory,
-    width,
-    scale,
-    stray_size,
-    kind: complaint.kind,
-    subject: complaint.subject,
-  }
+  Complaint { shoe, kind, subject } = complaint
+  stray_size: Text? = if catalog.rank_of(shoe.scale, shoe.size) is none { shoe.size } else { none }
+  Topic { series: series.of(shoe), stray_size, kind, subject }
 }
 
 pub spec fn key_of(catalog: Catalog, shoe: Shoe) -> Rank {
@@ -127,9 +116,8 @@ fn add_shoe(
   }
 
   proof problems.faults_make_complaints(catalog, failed.shoe, failed.faults)
-  Shoe { style, factory, scale, size, width } = failed.shoe
-  rank = catalog.rank_of(scale, size)
-  stray_size: Text? = if rank is none { size } else { none }
+  rank = catalog.rank_of(failed.shoe.scale, failed.shoe.size)
+  stray_size: Text? = if rank is none { failed.shoe.size } else { none }
   built_size = converted_size(catalog, failed.shoe)
   for at, fault in failed.faults {
     invariant are_in_place(catalog, order, found)
@@ -142,10 +130,7 @@ fn add_shoe(
 
     problem = problems.describe(catalog, failed.shoe, fault)
     topic = Topic {
-      style,
-      factory,
-      width,
-      scale,
+      series: series.of(failed.shoe),
       stray_size,
       kind: problem.kind,
       subject: problem.subject,

@@ -5,21 +5,13 @@ import ./catalog { Catalog, Shoe }
 import ./moves { PlannedShoe }
 import ./orders { Order, Pairs }
 import ./ranges { Range }
-import ./series { Series, are_ordered_sizes }
+import ./series { Series }
 import ./sizes { Rank, Scale, span_name }
 import ./specs/moves_spec { are_shoes_of }
 import ./specs/transfers_spec { are_lines_of, could_move, is_true_line, shoe_in, takes_in }
 
-// What the sizes of one range have in common.
-pub data Route { style: Text, width: Text, scale: Text, from: Text, to: Text }
-
-fn Route.series(self) -> Series {
-  Series { style: @style, factory: @from, width: @width, scale: @scale }
-}
-
-fn Route.shoe(self, size: Str) -> Shoe {
-  Shoe { style: @style, factory: @from, scale: @scale, size, width: @width }
-}
+// What the sizes of one range have in common. The series has the factory that they leave.
+pub data Route { series: Series, to: Text }
 
 // Sizes are in the scale of the order.
 pub data Transfer { route: Route, first_size: Text, last_size: Text, pairs: Pairs }
@@ -33,7 +25,6 @@ pub fn of(catalog: Catalog, order: Order, planned: [PlannedShoe]) -> List<Transf
   claim are_lines_of(catalog, order, planned, result)
 
   prove is_plan_of(order, planned)
-  ordered = series.ordered_sizes(catalog, order)
   var listed = List<(Int, Transfer)>()
   by_route = places_by_route(catalog, planned)
   for route, places in by_route {
@@ -43,9 +34,7 @@ pub fn of(catalog: Catalog, order: Order, planned: [PlannedShoe]) -> List<Transf
         == if each.fate is :moved(to) and not _rest.has(route_of(each.shoe, to)) { 1 } else { 0 }
     }
 
-    listed.append(
-      of_route(catalog, planned, route, places, ordered[route.series()], proof_only(order))
-    )
+    listed.append(of_route(catalog, order, planned, route, places))
   }
 
   listed.sort_by(each => each.0)
@@ -55,14 +44,12 @@ pub fn of(catalog: Catalog, order: Order, planned: [PlannedShoe]) -> List<Transf
 // Each range comes with the place of its smallest size.
 fn of_route(
   catalog: Catalog,
+  order: Order,
   planned: [PlannedShoe],
   route: Route,
   places: Places,
-  ordered: Set<Rank>,
-  order: ProofOnly<Order>,
 ) -> List<(Int, Transfer)> {
   proved require is_plan_of(order, planned), are_places_of(catalog, planned, route, places)
-  proved require are_ordered_sizes(catalog, order, route.series(), ordered)
   proved require are_moves_possible(catalog, planned)
   claim every entry in result { is_true_line(catalog, order, planned, entry.1) }
   claim every each in planned {
@@ -70,7 +57,7 @@ fn of_route(
       == if goes_by(each, route) { 1 } else { 0 }
   }
 
-  scale = catalog.scales[route.scale]
+  scale = catalog.scales[route.series.scale]
   var pairs = List.filled(scale.labels.size, 0)
   for size, place in places {
     invariant every rank in 0..pairs.size {
@@ -83,7 +70,7 @@ fn of_route(
 
   proof places_are_pairs(catalog, order, planned, route, places, pairs)
   var listed = List<(Int, Transfer)>()
-  bridges = bridges_of(catalog, route, scale, pairs, ordered)
+  bridges = bridges_of(catalog, order, route, scale, pairs)
   runs = ranges.of(pairs, size => not bridges.has(size))
   for at, range in runs {
     invariant every entry in listed { is_true_line(catalog, order, planned, entry.1) }
@@ -99,7 +86,7 @@ fn of_route(
 
     (first_size, last_size) = (scale.labels[range.first], scale.labels[range.last])
     transfer = Transfer { route, first_size, last_size, pairs: range.pairs }
-    proof run_is_true_line(catalog, order, planned, pairs, ordered, bridges, range, transfer)
+    proof run_is_true_line(catalog, order, planned, pairs, bridges, range, transfer)
     listed.push((places[range.first], transfer))
   }
 
@@ -110,19 +97,19 @@ fn of_route(
 // save time, it only tries those that lead on from one moved size toward another.
 fn bridges_of(
   catalog: Catalog,
+  order: Order,
   route: Route,
   scale: Scale,
   pairs: [Int],
-  ordered: Set<Rank>,
 ) -> Set<Rank> {
-  claim are_bridges_of(catalog, route, scale, ordered, result)
+  claim are_bridges_of(catalog, order, route, scale, result)
 
   var bridges = Set<Rank>(), is_open = false
   last = pairs.find_last_where(count => count > 0) else return bridges
   for size in 0..last {
-    if ordered.has(size) {
-      is_open = pairs[size] > 0
-    } else if is_open and moves.is_movable(catalog, route.shoe(scale.labels[size]), route.to) {
+    if pairs[size] > 0 {
+      is_open = true
+    } else if is_open and may_span(catalog, order, route, scale.labels[size]) {
       bridges.add(size)
     } else {
       is_open = false
@@ -130,6 +117,12 @@ fn bridges_of(
   }
 
   bridges
+}
+
+// A line may run over a size that doesn't make its move only if that wasn't ordered, and could.
+fn may_span(catalog: Catalog, order: Order, route: Route, size: Str) -> Bool {
+  shoe = route.series.shoe(size)
+  not order.shoes.has(shoe) and moves.is_movable(catalog, shoe, route.to)
 }
 
 fn places_by_route(catalog: Catalog, planned: [PlannedShoe]) -> Map<Route, Places> {
@@ -149,17 +142,16 @@ fn places_by_route(catalog: Catalog, planned: [PlannedShoe]) -> Map<Route, Place
     }
 
     :moved(to) = each.fate else continue
-    Shoe { style, factory, scale, size, width } = each.shoe
-    rank = catalog.rank_of(scale, size)
+    rank = catalog.rank_of(each.shoe.scale, each.shoe.size)
       else panic("a shoe of an unknown size is blocked, and doesn't move")
-    places.get_or_insert(Route { style, width, scale, from: factory, to }, Map())[rank] = place
+    places.get_or_insert(Route { series: series.of(each.shoe), to }, Map())[rank] = place
   }
 
   places
 }
 
 pub fn Transfer.line(self) -> Text {
-  Route { style, width, scale, from, to } = @route
+  Series { style, factory, width, scale } = @route.series
   span = span_name(scale, @first_size, @last_size)
-  "Move {style}, width {width}, {span}, {@pairs.with_noun("pair")}: {from} to {to}"
+  "Move {style}, width {width}, {span}, {@pairs.with_noun("pair")}: {factory} to {@route.to}"
 }

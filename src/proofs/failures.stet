@@ -3,12 +3,13 @@ part of failures
 
 spec fn labels_of(catalog: Catalog, topic: Topic) -> [Text] {
   if topic.stray_size is some(label) { return [label] }
-  if catalog.scales.get(topic.scale) is some(scale) { scale.labels } else { [] }
+  if catalog.scales.get(topic.series.scale) is some(scale) { scale.labels } else { [] }
 }
 
 spec fn complaint_at(topic: Topic, size: Text) -> Complaint {
-  Topic { style, factory, scale, width, kind, subject, .. } = topic
-  Complaint { shoe: Shoe { style, factory, scale, size, width }, kind, subject }
+  Series { style, factory, width, scale } = topic.series
+  shoe = Shoe { style, factory, scale, size, width }
+  Complaint { shoe, kind: topic.kind, subject: topic.subject }
 }
 
 spec fn is_justified_at(catalog: Catalog, topic: Topic, key: Int) -> Bool {
@@ -39,7 +40,7 @@ spec fn are_bridges_of(catalog: Catalog, topic: Topic, pairs: [Int], bridges: Se
 
 // Only a size that's in no scale is a stray.
 spec fn is_possible(catalog: Catalog, topic: Topic) -> Bool {
-  topic.stray_size is not some(label) or catalog.rank_of(topic.scale, label) is none
+  topic.stray_size is not some(label) or catalog.rank_of(topic.series.scale, label) is none
 }
 
 spec fn are_hits_of(catalog: Catalog, order: Order, topic: Topic, found: Hits) -> Bool {
@@ -75,10 +76,10 @@ spec fn is_within(
 }
 
 spec fn is_made_from(topic: Topic, labels: [Text], range: Range, made: Failure) -> Bool {
-  made.style == topic.style
-    and made.factory == topic.factory
-    and made.width == topic.width
-    and made.scale == topic.scale
+  made.style == topic.series.style
+    and made.factory == topic.series.factory
+    and made.width == topic.series.width
+    and made.scale == topic.series.scale
     and made.kind == topic.kind
     and made.subject == topic.subject
     and labels.get(range.first) == made.first_size
@@ -143,7 +144,7 @@ proof fn whole_run_cannot_grow(
   require is_made_from(topic, labels_of(catalog, topic), range, made)
   claim not could_grow(catalog, order, made)
 
-  if topic.stray_size is none and catalog.scales.get(topic.scale) is some(scale) {
+  if topic.stray_size is none and catalog.scales.get(topic.series.scale) is some(scale) {
     prove scale.labels.find(made.first_size) == range.first
     prove scale.labels.find(made.last_size) == range.last
     prove every key, label in scale.labels {
@@ -175,7 +176,7 @@ proof fn run_is_true_range(
 
   keys_are_labels(catalog, topic)
   sizes_are_labels(catalog, topic, range, made)
-  if catalog.scales.get(topic.scale) is some(scale) { sizes.labels_have_their_ranks(scale) }
+  if catalog.scales.get(topic.series.scale) is some(scale) { sizes.labels_have_their_ranks(scale) }
   prove every size: Text { complaint_in(made, size) == complaint_at(topic, size) }
   whole_run_cannot_grow(catalog, order, topic, pairs, range, made)
   prove every key in range.first..=range.last {

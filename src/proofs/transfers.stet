@@ -14,15 +14,14 @@ spec fn are_moves_possible(catalog: Catalog, planned: [PlannedShoe]) -> Bool {
 }
 
 spec fn goes_by(each: PlannedShoe, route: Route) -> Bool {
-  each.fate == :moved(route.to) and series.of(each.shoe) == route.series()
+  each.fate == :moved(route.to) and series.of(each.shoe) == route.series
 }
 
-spec fn route_of(shoe: Shoe, to: Text) -> Route {
-  Route { style: shoe.style, width: shoe.width, scale: shoe.scale, from: shoe.factory, to }
-}
+spec fn route_of(shoe: Shoe, to: Text) -> Route { Route { series: series.of(shoe), to } }
 
 spec fn shoe_at(route: Route, size: Text) -> Shoe {
-  Shoe { style: route.style, factory: route.from, scale: route.scale, size, width: route.width }
+  Series { style, factory, width, scale } = route.series
+  Shoe { style, factory, scale, size, width }
 }
 
 spec fn are_in_place(
@@ -34,7 +33,7 @@ spec fn are_in_place(
   every rank, place in places {
     0 <= place < planned.size
       and goes_by(planned[place], route)
-      and catalog.rank_of(route.scale, planned[place].shoe.size) == rank
+      and catalog.rank_of(route.series.scale, planned[place].shoe.size) == rank
   }
 }
 
@@ -70,7 +69,7 @@ spec fn are_pairs_of(
         or any each in planned { goes_by(each, route) and each.shoe == shoe_at(route, label) }
     }
     and every each in planned {
-      if series.of(each.shoe) == route.series() {
+      if series.of(each.shoe) == route.series {
         goes_by(each, route)
           == (scale.labels.find(each.shoe.size) is some(rank) and pairs[rank] > 0)
       }
@@ -79,20 +78,21 @@ spec fn are_pairs_of(
 
 spec fn are_bridges_of(
   catalog: Catalog,
+  order: Order,
   route: Route,
   scale: Scale,
-  ordered: Set<Rank>,
   bridges: Set<Rank>,
 ) -> Bool {
   every rank, label in scale.labels {
     if bridges.has(rank) {
-      not ordered.has(rank) and could_move(catalog, shoe_at(route, label), route.to)
+      not order.shoes.has(shoe_at(route, label))
+        and could_move(catalog, shoe_at(route, label), route.to)
     }
   }
 }
 
 spec fn is_within(scale: Scale, route: Route, range: Range, shoe: Shoe) -> Bool {
-  series.of(shoe) == route.series()
+  series.of(shoe) == route.series
     and scale.labels.find(shoe.size) is some(rank)
     and range.first <= rank <= range.last
 }
@@ -106,14 +106,15 @@ proof fn places_are_pairs(
   pairs: [Int],
 ) {
   require is_plan_of(order, planned), are_places_of(catalog, planned, route, places)
-  require catalog.scales.has(route.scale), pairs.size == catalog.scales[route.scale].labels.size
+  require catalog.scales.has(route.series.scale),
+    pairs.size == catalog.scales[route.series.scale].labels.size
   require every rank in 0..pairs.size {
     pairs[rank] == if places.has(rank) { planned[places[rank]].pairs } else { 0 }
   }
 
-  claim are_pairs_of(order, planned, route, catalog.scales[route.scale], pairs)
+  claim are_pairs_of(order, planned, route, catalog.scales[route.series.scale], pairs)
 
-  sizes.labels_have_their_ranks(catalog.scales[route.scale])
+  sizes.labels_have_their_ranks(catalog.scales[route.series.scale])
 }
 
 proof fn run_is_true_line(
@@ -121,19 +122,17 @@ proof fn run_is_true_line(
   order: Order,
   planned: [PlannedShoe],
   pairs: [Int],
-  ordered: Set<Rank>,
   bridges: Set<Rank>,
   range: Range,
   line: Transfer,
 ) {
-  require is_plan_of(order, planned), catalog.scales.has(line.route.scale)
+  require is_plan_of(order, planned), catalog.scales.has(line.route.series.scale)
 
-  spec scale = catalog.scales[line.route.scale]
+  spec scale = catalog.scales[line.route.series.scale]
 
   require are_pairs_of(order, planned, line.route, scale, pairs)
-  require are_ordered_sizes(catalog, order, line.route.series(), ordered)
   require are_moves_possible(catalog, planned),
-    are_bridges_of(catalog, line.route, scale, ordered, bridges)
+    are_bridges_of(catalog, order, line.route, scale, bridges)
   require ranges.is_run(pairs, size => not bridges.has(size), range)
   require line.first_size == scale.labels[range.first], line.last_size == scale.labels[range.last]
   require line.pairs == range.pairs
@@ -145,9 +144,6 @@ proof fn run_is_true_line(
   }
 
   sizes.labels_have_their_ranks(scale)
-  prove every rank, label in scale.labels {
-    ordered.has(rank) == order.shoes.has(shoe_in(line, label))
-  }
 
   prove every rank in range.first..=range.last {
     pairs[rank] == (order.shoes.get(shoe_in(line, scale.labels[rank])) else 0)

@@ -3,6 +3,7 @@
 import ../catalog { Catalog, Shoe }
 import ../moves { PlannedShoe }
 import ../orders { Order }
+import ../series { Series }
 import ../transfers { Transfer }
 import ./faults_spec { is_buildable }
 import ./standings_spec { is_short }
@@ -28,7 +29,7 @@ pub spec fn is_true_line(
   planned: [PlannedShoe],
   line: Transfer,
 ) -> Bool {
-  scale = catalog.scales.get(line.route.scale) else return false
+  scale = catalog.scales.get(line.route.series.scale) else return false
   first = scale.labels.find(line.first_size) else return false
   last = scale.labels.find(line.last_size) else return false
   first <= last
@@ -57,6 +58,6 @@ pub spec fn takes_in(catalog: Catalog, line: Transfer, shoe: Shoe) -> Bool {
 }
 
 pub spec fn shoe_in(line: Transfer, size: Text) -> Shoe {
-  route = line.route
-  Shoe { style: route.style, factory: route.from, scale: route.scale, size, width: route.width }
+  Series { style, factory, width, scale } = line.route.series
+  Shoe { style, factory, scale, size, width }
 }

@@ -82,52 +82,22 @@ fn of_topic(catalog: Catalog, topic: Topic, found: Hits, order: ProofOnly<Order>
     catalog.scales[topic.series.scale].labels
   }
 
-  var pairs = List.filled(labels.size, 0)
-  for size, hit in found {
-    invariant every key in 0..pairs.size {
-      pairs[key] == if found.has(key) and not _rest.has(key) { found[key].pairs } else { 0 }
-    }
-
-    pairs[size] = hit.pairs
+  runs = ranges.of(found, size => topic.complaint(labels[size]).holds(catalog))
+  prove every range in runs {
+    ranges.is_run(size => found.has(size), size => is_justified_at(catalog, topic, size), range)
   }
 
-  bridges = bridges_of(catalog, topic, labels, pairs)
-  runs = ranges.of(pairs, size => not bridges.has(size))
+  prove every range in runs {
+    ranges.is_whole(size => found.has(size), size => is_justified_at(catalog, topic, size), range)
+  }
+
   listed = runs.map(range => failure(catalog, topic, labels, found, range))
-  proof hits_are_pairs(catalog, order, topic, found, pairs)
-  proof bridged_runs_are_justified(catalog, topic, pairs, bridges, runs)
-  proof runs_are_topic(catalog, order, topic, pairs, runs, listed)
+  proof runs_are_topic(catalog, order, topic, found, runs, listed)
   listed
 }
 
-// Finds the sizes with no hit that a range may run over, since they'd have the problem too. To save
-// time, it only tries those that lead on from one hit toward another.
-fn bridges_of(catalog: Catalog, topic: Topic, labels: [Text], pairs: [Int]) -> Set<Rank> {
-  proved require labels == labels_of(catalog, topic), pairs.size == labels.size
-  claim are_bridges_of(catalog, topic, pairs, result)
-
-  var bridges = Set<Rank>(), is_open = false
-  last = pairs.find_last_where(count => count > 0) else return bridges
-  for size in 0..last {
-    invariant is_open or is_cut_off(catalog, topic, pairs, size - 1)
-    invariant every done in 0..size {
-      pairs[done] > 0 or bridges.has(done) or is_cut_off(catalog, topic, pairs, done)
-    }
-
-    if pairs[size] > 0 {
-      is_open = true
-    } else if is_open and topic.complaint(labels[size]).holds(catalog) {
-      bridges.add(size)
-    } else {
-      is_open = false
-    }
-  }
-
-  bridges
-}
-
 fn failure(catalog: Catalog, topic: Topic, labels: [Text], found: Hits, range: Range) -> Failure {
-  claim is_made_from(topic, labels, range, result)
+  claim is_made_from(topic, labels, found, range, result)
 
   Failure {
     style: topic.series.style,
@@ -136,7 +106,7 @@ fn failure(catalog: Catalog, topic: Topic, labels: [Text], found: Hits, range: R
     scale: topic.series.scale,
     first_size: labels[range.first],
     last_size: labels[range.last],
-    pairs: range.pairs,
+    pairs: range.pairs(found, hit => hit.pairs),
     kind: topic.kind,
     subject: topic.subject,
     details: details_of(catalog, topic, labels, found, range),

@@ -78,8 +78,8 @@ fn blocks_of(rows: [Row], scale: Scale, widths: [Text]) -> List<Block> {
       takes_in(blocks, fitting) == (widths[..at].has(fitting.width) and is_marked(grid, fitting))
     }
 
-    // Every size matters here, ordered or not.
-    sizes = ranges.of(grid.get(width) else continue, _ => true)
+    // These ranges have no gaps, since the mold has to serve every size in them.
+    sizes = ranges.of_marks(grid.get(width) else continue, _ => false)
     if blocks.find_where(block => block.sizes == sizes) is some(alike) {
       blocks[alike].widths.push(width)
     } else {
@@ -90,11 +90,11 @@ fn blocks_of(rows: [Row], scale: Scale, widths: [Text]) -> List<Block> {
   blocks
 }
 
-// For each width that some row covers, a 1 for each size that's covered in it.
-type Grid = Map<Text, List<Int>>
+// For each width that some row covers, whether each size is covered in it.
+type Grid = Map<Text, List<Bool>>
 
 spec fn is_marked(grid: Grid, fitting: Fitting) -> Bool {
-  grid.get(fitting.width) is some(marks) and fitting.size < marks.size and marks[fitting.size] > 0
+  grid.get(fitting.width) is some(marks) and ranges.is_marked(marks, fitting.size)
 }
 
 fn grid_of(rows: [Row], scale: Scale) -> Grid {
@@ -118,8 +118,8 @@ fn mark(edit grid: Grid, row: Row, scale: Scale) {
           or (row.first <= fitting.size <= row.last and row.widths[..at].has(fitting.width)))
     }
 
-    edit marks = grid.get_or_insert_by(width, () => List.filled(scale.labels.size, 0))
-    marks[row.first..row.last + 1].fill(1)
+    edit marks = grid.get_or_insert_by(width, () => List.filled(scale.labels.size, false))
+    marks[row.first..row.last + 1].fill(true)
   }
 }
 

@@ -1,91 +1,133 @@
 // Joins neighboring sizes into ranges.
+import ./orders { Pairs }
 import ./sizes { Rank }
 
-pub data Range { first: Rank, last: Rank, pairs: Int }
+pub data Range { first: Rank, last: Rank }
 
-// Takes the affected pairs in each size of a scale. A size with none ends a range if it matters,
-// and otherwise the range may run on over it.
-pub fn of(pairs: [Int], matters: fn(Int) -> Bool) -> List<Range> {
-  claim are_runs_of(pairs, matters, result)
+// Joins the sizes that are the map's keys. A range runs on from one to the next if it may span each
+// size between them. That can be slow to find out, so no other sizes are asked about.
+pub fn of<T>(members: Map<Rank, T>, may_span: fn(Rank) -> Bool) -> List<Range> {
+  claim are_runs_of(size => members.has(size), may_span, result)
 
-  var ranges = List<Range>(), size = 0
-  while size < pairs.size {
+  var marks = List<Bool>()
+  for size, _ in members {
+    invariant every rank: Rank {
+      is_marked(marks, rank) == (members.has(rank) and not _rest.has(rank))
+    }
+
+    if size >= marks.size { marks.grow_to(size + 1, false) }
+    marks[size] = true
+  }
+
+  of_marks(marks, may_span)
+}
+
+// The same, but it takes a mark for each size of a scale.
+pub fn of_marks(marks: [Bool], may_span: fn(Rank) -> Bool) -> List<Range> {
+  claim are_runs_of(size => is_marked(marks, size), may_span, result)
+
+  var ranges = List<Range>()
+  for size, is_member in marks {
     invariant every range in ranges {
-      range.last < size and is_run(pairs, matters, range) and is_whole(pairs, matters, range)
+      range.last < size and is_run(rank => is_marked(marks, rank), may_span, range)
     }
 
     invariant every done in 0..size {
-      pairs[done] <= 0 or any range in ranges { range.first <= done <= range.last }
+      not marks[done] or any range in ranges { range.first <= done <= range.last }
     }
 
-    if pairs[size] > 0 {
-      range = starting_at(pairs, matters, size)
-      ranges.push(range)
-      size = range.last + 1
+    invariant every j in 0..ranges.size {
+      every i in 0..j { ranges[i].last < ranges[j].first }
+    }
+
+    invariant every j in 0..ranges.size {
+      every i in 0..j {
+        any gap in ranges[i].last + 1..ranges[j].first {
+          not is_marked(marks, gap) and answers(may_span, gap, false)
+        }
+      }
+    }
+
+    if not is_member { continue }
+    if ranges.last() is some(open) and spans_gap(may_span, open.last, size) {
+      ranges[ranges.size - 1].last = size
     } else {
-      size += 1
+      ranges.push(Range { first: size, last: size })
     }
   }
 
   ranges
 }
 
-// Each affected size is in a range, and ranges don't overlap.
-pub spec fn are_runs_of(pairs: [Int], matters: fn(Int) -> Bool, found: [Range]) -> Bool {
-  every range in found {
-    is_run(pairs, matters, range) and is_whole(pairs, matters, range)
+fn spans_gap(may_span: fn(Rank) -> Bool, below: Rank, above: Rank) -> Bool {
+  claim not result or every size in below + 1..above { answers(may_span, size, true) }
+  claim result or any size in below + 1..above { answers(may_span, size, false) }
+
+  for size in below + 1..above {
+    invariant every done in below + 1..size { answers(may_span, done, true) }
+
+    if not ask(may_span, size) { return false }
   }
-    and every size, count in pairs {
-      count <= 0 or any range in found { range.first <= size <= range.last }
+
+  true
+}
+
+// A claim can only say of a named function that it returns, and callers' proofs need to know that.
+fn ask(may_span: fn(Rank) -> Bool, size: Rank) -> Bool { may_span(size) }
+
+spec fn answers(may_span: fn(Rank) -> Bool, size: Rank, answer: Bool) -> Bool {
+  ask(may_span, size) returns _ and ask(may_span, size) == answer
+}
+
+// Adds up the pairs of the members that are in the range.
+pub fn Range.pairs<T>(self, members: Map<Rank, T>, pairs_of: fn(T) -> Pairs) -> Pairs {
+  claim result == range_list(@first, @last + 1)
+    .sum(size => if members.get(size) is some(member) { pairs_of(member) } else { 0 })
+
+  var pairs = 0
+  for size in @first..@last + 1 {
+    if members.get(size) is some(member) { pairs += pairs_of(member) }
+  }
+
+  pairs
+}
+
+pub spec fn is_marked(marks: [Bool], size: Int) -> Bool { marks.get(size) == true }
+
+// Each member is in a range, and ranges don't overlap.
+pub spec fn are_runs_of(
+  is_member: fn(Rank) -> Bool,
+  may_span: fn(Rank) -> Bool,
+  found: [Range],
+) -> Bool {
+  every range in found {
+    is_run(is_member, may_span, range) and is_whole(is_member, may_span, range)
+  }
+    and every size: Rank {
+      not is_member(size) or any range in found { range.first <= size <= range.last }
     }
     and every j in 0..found.size {
       every i in 0..j { found[i].last < found[j].first }
     }
 }
 
-pub spec fn is_run(pairs: [Int], matters: fn(Int) -> Bool, range: Range) -> Bool {
-  range.first <= range.last < pairs.size
-    and range.pairs == pairs[range.first..range.last + 1].sum()
-    and pairs[range.first] > 0
-    and pairs[range.last] > 0
-    and every size in range.first..=range.last { pairs[size] > 0 or not matters(size) }
+pub spec fn is_run(is_member: fn(Rank) -> Bool, may_span: fn(Rank) -> Bool, range: Range) -> Bool {
+  range.first <= range.last
+    and is_member(range.first)
+    and is_member(range.last)
+    and every size in range.first..=range.last { is_member(size) or answers(may_span, size, true) }
 }
 
-// Something ends the range before it gets to any other affected size.
-pub spec fn is_whole(pairs: [Int], matters: fn(Int) -> Bool, range: Range) -> Bool {
-  every size, count in pairs {
-    count <= 0
+// Something ends the range before it gets to any other member.
+pub spec fn is_whole(
+  is_member: fn(Rank) -> Bool,
+  may_span: fn(Rank) -> Bool,
+  range: Range,
+) -> Bool {
+  every size: Rank {
+    not is_member(size)
       or range.first <= size <= range.last
-      or any between in size + 1..range.first { pairs[between] <= 0 and matters(between) }
-      or any between in range.last + 1..size { pairs[between] <= 0 and matters(between) }
+      or any gap in size + 1..range.first { not is_member(gap) and answers(may_span, gap, false) }
+      or any gap in range.last + 1..size { not is_member(gap) and answers(may_span, gap, false) }
   }
 }
-
-fn starting_at(pairs: [Int], matters: fn(Int) -> Bool, first: Rank) -> Range {
-  require first < pairs.size and pairs[first] > 0
-  claim result.first == first and is_run(pairs, matters, result)
-  claim every size in result.last + 1..pairs.size {
-    pairs[size] <= 0
-      or any between in result.last + 1..size { pairs[between] <= 0 and matters(between) }
-  }
-
-  var last = first
-  for size in first + 1..pairs.size {
-    invariant first <= last < size and pairs[last] > 0
-
-    if pairs[size] > 0 { last = size } else if matters(size) { break }
-  }
-
-  Range { first, last, pairs: pairs[first..last + 1].sum() }
-}
-
-expect of([0, 0], _ => true) == []
-
-expect of([5, 7, 0, 1, 0, 0, 2, 2], _ => true) == [
-  Range { first: 0, last: 1, pairs: 12 },
-  Range { first: 3, last: 3, pairs: 1 },
-  Range { first: 6, last: 7, pairs: 4 },
-]
-
-expect of([0, 5, 0, 0, 7, 0, 0, 0, 2, 0], size => size == 6)
-  == [Range { first: 1, last: 4, pairs: 12 }, Range { first: 8, last: 8, pairs: 2 }]

@@ -58,20 +58,8 @@ fn of_route(
   }
 
   scale = catalog.scales[route.series.scale]
-  var pairs = List.filled(scale.labels.size, 0)
-  for size, place in places {
-    invariant every rank in 0..pairs.size {
-      pairs[rank]
-        == if places.has(rank) and not _rest.has(rank) { planned[places[rank]].pairs } else { 0 }
-    }
-
-    pairs[size] = planned[place].pairs
-  }
-
-  proof places_are_pairs(catalog, order, planned, route, places, pairs)
+  runs = ranges.of(places, size => may_span(catalog, order, route, scale.labels[size]))
   var listed = List<(Int, Transfer)>()
-  bridges = bridges_of(catalog, order, route, scale, pairs)
-  runs = ranges.of(pairs, size => not bridges.has(size))
   for at, range in runs {
     invariant every entry in listed { is_true_line(catalog, order, planned, entry.1) }
     invariant every each in planned {
@@ -85,38 +73,13 @@ fn of_route(
     }
 
     (first_size, last_size) = (scale.labels[range.first], scale.labels[range.last])
-    transfer = Transfer { route, first_size, last_size, pairs: range.pairs }
-    proof run_is_true_line(catalog, order, planned, pairs, bridges, range, transfer)
+    pairs = range.pairs(places, place => planned[place].pairs)
+    transfer = Transfer { route, first_size, last_size, pairs }
+    proof run_is_true_line(catalog, order, planned, places, range, transfer)
     listed.push((places[range.first], transfer))
   }
 
   listed
-}
-
-// Finds the sizes that weren't ordered and that a range may run over, since they could move too. To
-// save time, it only tries those that lead on from one moved size toward another.
-fn bridges_of(
-  catalog: Catalog,
-  order: Order,
-  route: Route,
-  scale: Scale,
-  pairs: [Int],
-) -> Set<Rank> {
-  claim are_bridges_of(catalog, order, route, scale, result)
-
-  var bridges = Set<Rank>(), is_open = false
-  last = pairs.find_last_where(count => count > 0) else return bridges
-  for size in 0..last {
-    if pairs[size] > 0 {
-      is_open = true
-    } else if is_open and may_span(catalog, order, route, scale.labels[size]) {
-      bridges.add(size)
-    } else {
-      is_open = false
-    }
-  }
-
-  bridges
 }
 
 // A line may run over a size that doesn't make its move only if that wasn't ordered, and could.

@@ -17,27 +17,6 @@ spec fn is_justified_at(catalog: Catalog, topic: Topic, key: Int) -> Bool {
     and is_justified(catalog, complaint_at(topic, label))
 }
 
-// Each hit at or below this size is parted from it by a size that wouldn't have the problem.
-spec fn is_cut_off(catalog: Catalog, topic: Topic, pairs: [Int], size: Int) -> Bool {
-  every hit, count in pairs {
-    if count > 0 and hit <= size {
-      any stop in hit + 1..size + 1 {
-        (pairs.get(stop) else 0) <= 0 and not is_justified_at(catalog, topic, stop)
-      }
-    }
-  }
-}
-
-// Each bridge would have the problem, and none is left out that could join two hits.
-spec fn are_bridges_of(catalog: Catalog, topic: Topic, pairs: [Int], bridges: Set<Rank>) -> Bool {
-  every bridge in bridges { is_justified_at(catalog, topic, bridge) }
-    and every hit, count in pairs {
-      count <= 0 or every size in 0..hit {
-        pairs[size] > 0 or bridges.has(size) or is_cut_off(catalog, topic, pairs, size)
-      }
-    }
-}
-
 // Only a size that's in no scale is a stray.
 spec fn is_possible(catalog: Catalog, topic: Topic) -> Bool {
   topic.stray_size is not some(label) or catalog.rank_of(topic.series.scale, label) is none
@@ -53,16 +32,6 @@ spec fn are_hits_of(catalog: Catalog, order: Order, topic: Topic, found: Hits) -
     }
 }
 
-spec fn are_pairs_of(catalog: Catalog, order: Order, topic: Topic, pairs: [Int]) -> Bool {
-  labels = labels_of(catalog, topic)
-  pairs.size == labels.size and every key, label in labels {
-    complaint = complaint_at(topic, label)
-    pairs[key] >= 0
-      and (pairs[key] > 0) == is_due(catalog, order, complaint)
-      and (pairs[key] <= 0 or pairs[key] == (order.shoes.get(complaint.shoe) else 0))
-  }
-}
-
 spec fn is_within(
   catalog: Catalog,
   order: Order,
@@ -75,7 +44,17 @@ spec fn is_within(
     and range.first <= key_of(catalog, complaint.shoe) <= range.last
 }
 
-spec fn is_made_from(topic: Topic, labels: [Text], range: Range, made: Failure) -> Bool {
+spec fn pairs_at(found: Hits, key: Int) -> Int {
+  if found.get(key) is some(hit) { hit.pairs } else { 0 }
+}
+
+spec fn is_made_from(
+  topic: Topic,
+  labels: [Text],
+  found: Hits,
+  range: Range,
+  made: Failure,
+) -> Bool {
   made.style == topic.series.style
     and made.factory == topic.series.factory
     and made.width == topic.series.width
@@ -84,7 +63,7 @@ spec fn is_made_from(topic: Topic, labels: [Text], range: Range, made: Failure) 
     and made.subject == topic.subject
     and labels.get(range.first) == made.first_size
     and labels.get(range.last) == made.last_size
-    and made.pairs == range.pairs
+    and made.pairs == range_list(range.first, range.last + 1).sum(key => pairs_at(found, key))
 }
 
 // A topic's labels and its complaints match one for one.
@@ -103,31 +82,27 @@ proof fn keys_are_labels(catalog: Catalog, topic: Topic) {
   }
 }
 
-proof fn hits_are_pairs(catalog: Catalog, order: Order, topic: Topic, found: Hits, pairs: [Int]) {
-  require are_hits_of(catalog, order, topic, found), pairs.size == labels_of(catalog, topic).size
-  require every key in 0..pairs.size {
-    pairs[key] == if found.has(key) { found[key].pairs } else { 0 }
+proof fn hits_are_due(catalog: Catalog, order: Order, topic: Topic, found: Hits) {
+  require are_hits_of(catalog, order, topic, found)
+  claim every key, _ in found { key < labels_of(catalog, topic).size }
+  claim every key, label in labels_of(catalog, topic) {
+    complaint = complaint_at(topic, label)
+    found.has(key) == is_due(catalog, order, complaint)
+      and (not found.has(key) or order.shoes.get(complaint.shoe) == found[key].pairs)
   }
-
-  claim are_pairs_of(catalog, order, topic, pairs)
 
   keys_are_labels(catalog, topic)
 }
 
-proof fn bridged_runs_are_justified(
+proof fn sizes_are_labels(
   catalog: Catalog,
   topic: Topic,
-  pairs: [Int],
-  bridges: Set<Rank>,
-  runs: [Range],
+  found: Hits,
+  range: Range,
+  made: Failure,
 ) {
-  require are_bridges_of(catalog, topic, pairs, bridges)
-  require ranges.are_runs_of(pairs, size => not bridges.has(size), runs)
-  claim ranges.are_runs_of(pairs, size => not is_justified_at(catalog, topic, size), runs)
-}
-
-proof fn sizes_are_labels(catalog: Catalog, topic: Topic, range: Range, made: Failure) {
-  require is_made_from(topic, labels_of(catalog, topic), range, made), range.first <= range.last
+  require is_made_from(topic, labels_of(catalog, topic), found, range, made),
+    range.first <= range.last
   claim sizes_of(catalog, made) == labels_of(catalog, topic)[range.first..range.last + 1]
 }
 
@@ -135,15 +110,20 @@ proof fn whole_run_cannot_grow(
   catalog: Catalog,
   order: Order,
   topic: Topic,
-  pairs: [Int],
+  found: Hits,
   range: Range,
   made: Failure,
 ) {
-  require is_possible(catalog, topic), are_pairs_of(catalog, order, topic, pairs)
-  require ranges.is_whole(pairs, size => not is_justified_at(catalog, topic, size), range)
-  require is_made_from(topic, labels_of(catalog, topic), range, made)
+  require are_hits_of(catalog, order, topic, found)
+  require ranges.is_whole(
+    size => found.has(size),
+    size => is_justified_at(catalog, topic, size),
+    range,
+  )
+  require is_made_from(topic, labels_of(catalog, topic), found, range, made)
   claim not could_grow(catalog, order, made)
 
+  hits_are_due(catalog, order, topic, found)
   if topic.stray_size is none and catalog.scales.get(topic.series.scale) is some(scale) {
     prove scale.labels.find(made.first_size) == range.first
     prove scale.labels.find(made.last_size) == range.last
@@ -152,7 +132,14 @@ proof fn whole_run_cannot_grow(
     }
 
     prove every key, label in scale.labels {
-      (pairs[key] > 0) == is_due(catalog, order, complaint_in(made, label))
+      found.has(key) == is_due(catalog, order, complaint_in(made, label))
+    }
+
+    prove every key in 0..scale.labels.size {
+      not found.has(key) or range.first <= key <= range.last or any gap in 0..scale.labels.size {
+        (key < gap < range.first or range.last < gap < key)
+          and not is_justified_at(catalog, topic, gap)
+      }
     }
   }
 }
@@ -161,45 +148,59 @@ proof fn run_is_true_range(
   catalog: Catalog,
   order: Order,
   topic: Topic,
-  pairs: [Int],
+  found: Hits,
   range: Range,
   made: Failure,
 ) {
-  require is_possible(catalog, topic), are_pairs_of(catalog, order, topic, pairs)
-  require ranges.is_run(pairs, size => not is_justified_at(catalog, topic, size), range)
-  require ranges.is_whole(pairs, size => not is_justified_at(catalog, topic, size), range)
-  require is_made_from(topic, labels_of(catalog, topic), range, made)
+  require are_hits_of(catalog, order, topic, found)
+  require ranges.is_run(
+    size => found.has(size),
+    size => is_justified_at(catalog, topic, size),
+    range,
+  )
+  require ranges.is_whole(
+    size => found.has(size),
+    size => is_justified_at(catalog, topic, size),
+    range,
+  )
+  require is_made_from(topic, labels_of(catalog, topic), found, range, made)
   claim is_true_range(catalog, order, made)
   claim every complaint: Complaint {
     makes(catalog, order, made, complaint) == is_within(catalog, order, topic, range, complaint)
   }
 
   keys_are_labels(catalog, topic)
-  sizes_are_labels(catalog, topic, range, made)
+  hits_are_due(catalog, order, topic, found)
+  sizes_are_labels(catalog, topic, found, range, made)
   if catalog.scales.get(topic.series.scale) is some(scale) { sizes.labels_have_their_ranks(scale) }
   prove every size: Text { complaint_in(made, size) == complaint_at(topic, size) }
-  whole_run_cannot_grow(catalog, order, topic, pairs, range, made)
+  whole_run_cannot_grow(catalog, order, topic, found, range, made)
   prove every key in range.first..=range.last {
-    pairs[key] == (order.shoes.get(complaint_at(topic, labels_of(catalog, topic)[key]).shoe) else 0)
+    pairs_at(found, key)
+      == (order.shoes.get(complaint_at(topic, labels_of(catalog, topic)[key]).shoe) else 0)
   }
 
   prove sizes_of(catalog, made).map(size => order.shoes.get(complaint_in(made, size).shoe) else 0)
-    == pairs[range.first..range.last + 1]
+    == range_list(range.first, range.last + 1).map(key => pairs_at(found, key))
 }
 
 proof fn runs_are_topic(
   catalog: Catalog,
   order: Order,
   topic: Topic,
-  pairs: [Int],
+  found: Hits,
   runs: [Range],
   listed: [Failure],
 ) {
-  require is_possible(catalog, topic), are_pairs_of(catalog, order, topic, pairs)
-  require ranges.are_runs_of(pairs, size => not is_justified_at(catalog, topic, size), runs),
+  require are_hits_of(catalog, order, topic, found)
+  require ranges.are_runs_of(
+    size => found.has(size),
+    size => is_justified_at(catalog, topic, size),
+    runs,
+  ),
     listed.size == runs.size
   require every i, made in listed {
-    is_made_from(topic, labels_of(catalog, topic), runs[i], made)
+    is_made_from(topic, labels_of(catalog, topic), found, runs[i], made)
   }
 
   claim are_true_and_apart(catalog, order, listed)
@@ -214,7 +215,7 @@ proof fn runs_are_topic(
       makes(catalog, order, made, complaint) == is_within(catalog, order, topic, runs[i], complaint)
     }
   } by {
-    run_is_true_range(catalog, order, topic, pairs, runs[i], made)
+    run_is_true_range(catalog, order, topic, found, runs[i], made)
   }
 }
 

@@ -52,77 +52,25 @@ spec fn are_places_of(
   }
 }
 
-// Each size has the pairs that go by the route in it.
-spec fn are_pairs_of(
-  order: Order,
-  planned: [PlannedShoe],
-  route: Route,
-  scale: Scale,
-  pairs: [Int],
-) -> Bool {
-  pairs.size == scale.labels.size
-    and every rank, label in scale.labels {
-      pairs[rank] == 0 or order.shoes.get(shoe_at(route, label)) == pairs[rank]
-    }
-    and every rank, label in scale.labels {
-      pairs[rank] == 0
-        or any each in planned { goes_by(each, route) and each.shoe == shoe_at(route, label) }
-    }
-    and every each in planned {
-      if series.of(each.shoe) == route.series {
-        goes_by(each, route)
-          == (scale.labels.find(each.shoe.size) is some(rank) and pairs[rank] > 0)
-      }
-    }
-}
-
-spec fn are_bridges_of(
-  catalog: Catalog,
-  order: Order,
-  route: Route,
-  scale: Scale,
-  bridges: Set<Rank>,
-) -> Bool {
-  every rank, label in scale.labels {
-    if bridges.has(rank) {
-      not order.shoes.has(shoe_at(route, label))
-        and could_move(catalog, shoe_at(route, label), route.to)
-    }
-  }
-}
-
 spec fn is_within(scale: Scale, route: Route, range: Range, shoe: Shoe) -> Bool {
   series.of(shoe) == route.series
     and scale.labels.find(shoe.size) is some(rank)
     and range.first <= rank <= range.last
 }
 
-proof fn places_are_pairs(
-  catalog: Catalog,
-  order: Order,
-  planned: [PlannedShoe],
-  route: Route,
-  places: Places,
-  pairs: [Int],
-) {
-  require is_plan_of(order, planned), are_places_of(catalog, planned, route, places)
-  require catalog.scales.has(route.series.scale),
-    pairs.size == catalog.scales[route.series.scale].labels.size
-  require every rank in 0..pairs.size {
-    pairs[rank] == if places.has(rank) { planned[places[rank]].pairs } else { 0 }
-  }
+spec fn is_spannable(catalog: Catalog, order: Order, route: Route, size: Text) -> Bool {
+  not order.shoes.has(shoe_at(route, size)) and could_move(catalog, shoe_at(route, size), route.to)
+}
 
-  claim are_pairs_of(order, planned, route, catalog.scales[route.series.scale], pairs)
-
-  sizes.labels_have_their_ranks(catalog.scales[route.series.scale])
+spec fn pairs_at(planned: [PlannedShoe], places: Places, rank: Int) -> Int {
+  if places.get(rank) is some(place) and planned.get(place) is some(each) { each.pairs } else { 0 }
 }
 
 proof fn run_is_true_line(
   catalog: Catalog,
   order: Order,
   planned: [PlannedShoe],
-  pairs: [Int],
-  bridges: Set<Rank>,
+  places: Places,
   range: Range,
   line: Transfer,
 ) {
@@ -130,12 +78,16 @@ proof fn run_is_true_line(
 
   spec scale = catalog.scales[line.route.series.scale]
 
-  require are_pairs_of(order, planned, line.route, scale, pairs)
-  require are_moves_possible(catalog, planned),
-    are_bridges_of(catalog, order, line.route, scale, bridges)
-  require ranges.is_run(pairs, size => not bridges.has(size), range)
+  require are_places_of(catalog, planned, line.route, places), are_moves_possible(catalog, planned)
+  require ranges.is_run(
+    rank => places.has(rank),
+    rank => scale.labels.get(rank) is some(label)
+      and is_spannable(catalog, order, line.route, label),
+    range,
+  )
   require line.first_size == scale.labels[range.first], line.last_size == scale.labels[range.last]
-  require line.pairs == range.pairs
+  require line.pairs
+    == range_list(range.first, range.last + 1).sum(rank => pairs_at(planned, places, rank))
 
   claim is_true_line(catalog, order, planned, line)
   claim every each in planned {
@@ -144,12 +96,32 @@ proof fn run_is_true_line(
   }
 
   sizes.labels_have_their_ranks(scale)
+  prove every rank, place in places { planned[place].shoe == shoe_in(line, scale.labels[rank]) }
+  prove every each in planned {
+    takes_in(catalog, line, each.shoe) == is_within(scale, line.route, range, each.shoe)
+  }
+
+  prove every each in planned {
+    if is_within(scale, line.route, range, each.shoe) { has_place(catalog, places, each.shoe) }
+  }
+
+  prove every each in planned {
+    if is_within(scale, line.route, range, each.shoe) { goes_by(each, line.route) }
+  }
+
+  prove every rank, _ in places {
+    could_move(catalog, shoe_in(line, scale.labels[rank]), line.route.to)
+  }
 
   prove every rank in range.first..=range.last {
-    pairs[rank] == (order.shoes.get(shoe_in(line, scale.labels[rank])) else 0)
+    could_move(catalog, shoe_in(line, scale.labels[rank]), line.route.to)
+  }
+
+  prove every rank in range.first..=range.last {
+    pairs_at(planned, places, rank) == (order.shoes.get(shoe_in(line, scale.labels[rank])) else 0)
   }
 
   prove scale.labels[range.first..range.last + 1].map(
     size => order.shoes.get(shoe_in(line, size)) else 0
-  ) == pairs[range.first..range.last + 1]
+  ) == range_list(range.first, range.last + 1).map(rank => pairs_at(planned, places, rank))
 }

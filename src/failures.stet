@@ -1,19 +1,32 @@
 // Gathers the faults of single shoes into failures that span a range of sizes.
+//
+// Say that Leon lacks the mold for Trail's outsole, in US 10 to 10.5 and width D. Then:
+// - A Fault (faults.stet) is what's found for one shoe, with all its particulars: SOLE-10 needs
+//   MOLD-10. wording.stet puts it into words.
+// - A Diagnosis (complaints.stet) is the kind and subject that it's reported under: missing
+//   tooling, in the outsole.
+// - A Complaint (complaints.stet) says that one shoe has a fault of that kind and subject. It can
+//   be tried on a size that wasn't ordered, to see whether a range may run over it.
+// - A Topic (hits.stet) is a complaint without its size, so US 10 and 10.5 have the same one.
+// - A Hit (hits.stet) is a topic in one ordered size, with its pairs and its fault's words.
+// - A Failure is a topic in a range of sizes, which is one entry of the report.
 part proofs/failures
 
 import ./catalog { Catalog, Shoe }
+import ./complaints { Complaint, Kind }
 import ./hits { Hits, Topic, is_in_place, key_of, topic_of }
 import ./orders { FailedShoe, Order, Pairs }
-import ./problems { Complaint, Kind, is_justified }
 import ./ranges { Range }
 import ./series { Series }
-import ./sizes { Rank }
+import ./sizes
+import ./specs/complaints_spec { is_justified }
 import ./specs/failures_spec {
   are_true_and_apart, complaint_in, could_grow, is_due, is_reported, is_true_account, is_true_range,
   makes, sizes_of,
 }
+import ./wording
 
-// One problem, in every size from the first to the last. Sizes are in the scale of the order.
+// One topic, in every size from the first to the last. Sizes are in the scale of the order.
 pub data Failure {
   style: Text,
   factory: Text,
@@ -123,9 +136,11 @@ fn details_of(
   var details = List<Detail>(), previous = range.first
   for size in range.first..=range.last {
     hit = found.get(size) else continue  // That size wasn't ordered.
-    words = hit.problem.detail
+    words = hit.words
     goes_on = details.last()?.text == words
-      and labels[previous + 1..size].all(label => topic.complaint(label).detail(catalog) == words)
+      and labels[previous + 1..size].all(
+        label => words_for(catalog, topic.complaint(label)) == words
+      )
     previous = size
     if not goes_on {
       details.push(Detail {
@@ -133,7 +148,7 @@ fn details_of(
         last_size: labels[size],
         built_sizes: [],
         text: words,
-        notes: hit.problem.notes,
+        notes: hit.notes,
       })
     }
 
@@ -143,4 +158,9 @@ fn details_of(
   }
 
   details
+}
+
+// The words for what's wrong with the shoe in the complaint's position or fit, if anything is.
+fn words_for(catalog: Catalog, complaint: Complaint) -> Text? {
+  wording.of_fault(catalog, complaint.shoe, try complaint.fault(catalog))
 }

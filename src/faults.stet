@@ -12,6 +12,7 @@ import ./specs/faults_spec {
   is_tooling_fault,
 }
 
+// One reason why one shoe can't be built, with the parts, gap or tools that are to blame.
 pub type Fault =
   | unknown_style
   | unknown_factory
@@ -160,8 +161,8 @@ fn tooling_faults(
   )
 }
 
-// The faults of a shoe that has a place in its parts list.
-fn assembly_faults(catalog: Catalog, style: Style, factory: Str, fitting: Fitting) -> List<Fault> {
+// What `of_shoe` finds for a shoe that has a place in its parts list.
+fn of_placed_shoe(catalog: Catalog, style: Style, factory: Str, fitting: Fitting) -> List<Fault> {
   claim result.is_empty()
     == (catalog.factories.get(factory) is some(tooling)
       and every _, position in style.positions { is_filled(catalog, position, fitting) }
@@ -191,7 +192,7 @@ pub fn of_shoe(catalog: Catalog, shoe: Shoe) -> List<Fault> {
 
   style = catalog.styles.get(shoe.style) else return [:unknown_style]
   match place(catalog, style, shoe) {
-    :placed(fitting) => assembly_faults(catalog, style, shoe.factory, fitting)
+    :placed(fitting) => of_placed_shoe(catalog, style, shoe.factory, fitting)
     :unplaced(fault) => [fault]
   }
 }
@@ -209,12 +210,13 @@ pub fn about(catalog: Catalog, shoe: Shoe, concern: Concern) -> Fault? {
   style = catalog.styles.get(shoe.style)
     else return if concern is :placement { :unknown_style } else { none }
   match place(catalog, style, shoe) {
-    :placed(fitting) => assembly_fault(catalog, style, shoe.factory, fitting, concern)
+    :placed(fitting) => about_placed_shoe(catalog, style, shoe.factory, fitting, concern)
     :unplaced(fault) => if concern is :placement { fault } else { none }
   }
 }
 
-fn assembly_fault(
+// What `about` finds for a shoe that has a place in its parts list.
+fn about_placed_shoe(
   catalog: Catalog,
   style: Style,
   factory: Str,

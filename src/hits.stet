@@ -1,13 +1,15 @@
 // Sorts the faults of single shoes by what they have in common, ready to be joined into ranges.
 import ./catalog { Catalog, Shoe }
+import ./complaints { Complaint, Diagnosis, Kind }
 import ./faults
 import ./orders { FailedShoe, Order, Pairs }
-import ./problems { Complaint, Kind, Problem, complaint_of, is_justified }
 import ./series { Series }
 import ./sizes { Rank }
+import ./specs/complaints_spec { complaint_of, is_justified }
 import ./specs/faults_spec
+import ./wording
 
-// What the sizes of one range have in common.
+// A complaint without its size, which is what the sizes of one range have in common.
 pub data Topic {
   series: Series,
   stray_size: Text?,  // A size that's in no scale has no neighbors, so it's a topic of its own.
@@ -19,8 +21,8 @@ pub fn Topic.complaint(self, size: Str) -> Complaint {
   Complaint { shoe: @series.shoe(size), kind: @kind, subject: @subject }
 }
 
-// A topic in one size.
-pub data Hit { pairs: Pairs, built_size: Text?, problem: Problem }
+// One fault of one ordered shoe, in words. Its notes say what any shared molds serve.
+pub data Hit { pairs: Pairs, built_size: Text?, words: Text, notes: List<Text> }
 
 // Keyed by the size's rank, or by 0 for a stray size.
 pub type Hits = Map<Rank, Hit>
@@ -78,7 +80,7 @@ pub fn by_topic(
   prove every complaint: Complaint {
     if is_justified(catalog, complaint) { not faults_spec.is_buildable(catalog, complaint.shoe) }
   } by {
-    problems.buildable_has_no_complaint(catalog, complaint)
+    complaints.buildable_has_no_complaint(catalog, complaint)
   }
 
   var found = Map<Topic, Hits>()
@@ -115,7 +117,7 @@ fn add_shoe(
         or (complaint.shoe == failed.shoe and is_justified(catalog, complaint)))
   }
 
-  proof problems.faults_make_complaints(catalog, failed.shoe, failed.faults)
+  proof complaints.faults_make_complaints(catalog, failed.shoe, failed.faults)
   rank = catalog.rank_of(failed.shoe.scale, failed.shoe.size)
   stray_size: Text? = if rank is none { failed.shoe.size } else { none }
   built_size = converted_size(catalog, failed.shoe)
@@ -128,13 +130,10 @@ fn add_shoe(
         })
     }
 
-    problem = problems.describe(catalog, failed.shoe, fault)
-    topic = Topic {
-      series: series.of(failed.shoe),
-      stray_size,
-      kind: problem.kind,
-      subject: problem.subject,
-    }
+    Diagnosis { kind, subject, shared_molds } = complaints.diagnose(catalog, failed.shoe, fault)
+    topic = Topic { series: series.of(failed.shoe), stray_size, kind, subject }
+    words = wording.of_fault(catalog, failed.shoe, fault)
+    notes = wording.of_molds(catalog, failed.shoe, shared_molds)
 
     spec made = complaint_of(catalog, failed.shoe, fault)
     prove topic == topic_of(catalog, made) and not has_hit(catalog, found, made)
@@ -145,7 +144,7 @@ fn add_shoe(
     }
 
     prove is_in_place(catalog, order, topic, rank else 0, failed.pairs)
-    add(edit found, topic, rank else 0, Hit { pairs: failed.pairs, built_size, problem })
+    add(edit found, topic, rank else 0, Hit { pairs: failed.pairs, built_size, words, notes })
   }
 }
 

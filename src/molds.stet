@@ -1,11 +1,11 @@
 // Finds the molds that serve more than one size or width.
-import ./catalog { Catalog, Style }
+import ./catalog { Catalog }
 import ./positions { Fitting, Position, Row, applies }
 import ./ranges { Range }
 import ./sizes { Scale }
 
-// What a shared mold serves, whether or not it was ordered.
-pub data Sharing { mold: Text, blocks: List<Block> }
+// A mold that's shared in one position, with the rows there whose parts come from it.
+pub data SharedMold { name: Text, rows: List<Row> }
 
 // Each of these sizes, in each of these widths.
 pub data Block { sizes: List<Range>, widths: List<Text> }
@@ -34,44 +34,33 @@ spec fn serves(catalog: Catalog, position: Position, mold: Str, fitting: Fitting
   }
 }
 
-pub fn is_shared(catalog: Catalog, position: Position, part: Str) -> Bool {
-  claim result == has_shared_mold(catalog, position, part)
+// Returns none if the part has no mold, or its mold serves one size and width in this position.
+pub fn shared(catalog: Catalog, position: Position, part: Str) -> SharedMold? {
+  claim (result is not none) == has_shared_mold(catalog, position, part)
+  claim if result is some(found) { catalog.parts.get(part)?.mold == found.name }
+  claim if result is some(found) {
+    every fitting: Fitting {
+      is_covered(found.rows, fitting) == serves(catalog, position, found.name, fitting)
+    }
+  }
 
-  catalog.parts[part].mold is some(mold)
-    and cover_several_fittings(rows_from(catalog, position, mold))
+  name = try catalog.parts[part].mold
+  rows = rows_from(catalog, position, name)
+  if cover_several_fittings(rows) { SharedMold { name, rows } } else { none }
 }
 
 fn rows_from(catalog: Catalog, position: Position, mold: Str) -> List<Row> {
   position.rows.filter(row => catalog.parts.get(row.part) is some(other) and other.mold == mold)
 }
 
-// Returns none if the part has no mold, or its mold serves one size and width in this position.
-pub fn sharing(catalog: Catalog, style: Style, position: Position, part: Str) -> Sharing? {
-  claim (result is not none) == has_shared_mold(catalog, position, part)
-  claim if result is some(found) { catalog.parts.get(part)?.mold == found.mold }
-
-  // In the style's widths, the mold is said to serve just the shoes that it does.
-  claim if result is some(found) {
-    every fitting: Fitting {
-      takes_in(found.blocks, fitting)
-        == (style.widths.has(fitting.width) and serves(catalog, position, found.mold, fitting))
-    }
-  }
-
-  mold = try catalog.parts[part].mold
-  rows = rows_from(catalog, position, mold)
-  if not cover_several_fittings(rows) { return none }
-
-  Sharing { mold, blocks: blocks_of(rows, catalog.scales[style.scale], style.widths) }
-}
-
-// Widths are put together only if the rows cover the same sizes in each.
-fn blocks_of(rows: [Row], scale: Scale, widths: [Text]) -> List<Block> {
+// What the mold serves in these widths, whether or not it was ordered. Widths are put together only
+// if it serves the same sizes in each.
+pub fn SharedMold.blocks(self, scale: Scale, widths: [Text]) -> List<Block> {
   claim every fitting: Fitting {
-    takes_in(result, fitting) == (widths.has(fitting.width) and is_covered(rows, fitting))
+    takes_in(result, fitting) == (widths.has(fitting.width) and is_covered(@rows, fitting))
   }
 
-  grid = grid_of(rows, scale)
+  grid = grid_of(@rows, scale)
   var blocks = List<Block>()
   for at, width in widths {
     invariant every fitting: Fitting {

@@ -3,10 +3,11 @@ part proofs/report
 
 import json { Json }
 import ./catalog { Catalog, Shoe }
+import ./complaints { Complaint }
 import ./failures { Detail, Failure }
 import ./orders { FailedShoe, Order, Pairs }
-import ./problems { Complaint, is_justified }
 import ./sizes { span_name }
+import ./specs/complaints_spec { complaint_of, is_justified }
 import ./specs/failures_spec { is_named, is_reported, is_true_account }
 import ./specs/faults_spec { is_buildable }
 

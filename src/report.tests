@@ -1,7 +1,7 @@
+import ./complaints { Kind }
 import ./expansion
 import ./model { World }
 import ./plan
-import ./problems { Kind }
 import ./sheets { BadInput, Sheet }
 import ./worlds
 

@@ -19,15 +19,10 @@ pub proof fn names_the_failed(
   prove every complaint: Complaint {
     not (is_buildable(catalog, complaint.shoe) and is_justified(catalog, complaint))
   } by {
-    problems.buildable_has_no_complaint(catalog, complaint)
+    complaints.buildable_has_no_complaint(catalog, complaint)
   }
 
   prove every each in failed { is_named(catalog, listed, each.shoe) } by {
-    prove is_reported(
-      catalog,
-      order,
-      listed,
-      problems.complaint_of(catalog, each.shoe, each.faults[0]),
-    )
+    prove is_reported(catalog, order, listed, complaint_of(catalog, each.shoe, each.faults[0]))
   }
 }

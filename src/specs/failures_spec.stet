@@ -1,9 +1,10 @@
 // What it means for a list of failures to be a true account of an order. None of this runs. The
 // code in failures.stet is proved against it.
 import ../catalog { Catalog, Shoe }
+import ../complaints { Complaint }
 import ../failures { Failure }
 import ../orders { Order }
-import ../problems { Complaint, is_justified }
+import ./complaints_spec { is_justified }
 
 pub spec fn is_true_account(catalog: Catalog, order: Order, listed: [Failure]) -> Bool {
   are_true_and_apart(catalog, order, listed) and every complaint: Complaint {
@@ -33,12 +34,12 @@ pub spec fn is_named(catalog: Catalog, listed: [Failure], shoe: Shoe) -> Bool {
   }
 }
 
-// The shoe was ordered, and has that problem.
+// The shoe was ordered, and has such a fault.
 pub spec fn is_due(catalog: Catalog, order: Order, complaint: Complaint) -> Bool {
   order.shoes.has(complaint.shoe) and is_justified(catalog, complaint)
 }
 
-// The first and last sizes were ordered, every size has the problem, ordered or not, and the pairs
+// The first and last sizes were ordered, every size has the fault, ordered or not, and the pairs
 // are those that were ordered in them.
 pub spec fn is_true_range(catalog: Catalog, order: Order, failure: Failure) -> Bool {
   sizes = sizes_of(catalog, failure)
@@ -50,7 +51,7 @@ pub spec fn is_true_range(catalog: Catalog, order: Order, failure: Failure) -> B
     and not could_grow(catalog, order, failure)
 }
 
-// Another ordered size has the problem, and so does every size between it and the range.
+// Another ordered size has the fault, and so does every size between it and the range.
 pub spec fn could_grow(catalog: Catalog, order: Order, failure: Failure) -> Bool {
   scale = catalog.scales.get(failure.scale) else return false
   first = scale.labels.find(failure.first_size) else return false

@@ -5,10 +5,11 @@ import json
 import system
 import ./catalog { Catalog }
 import ./expansion
-import ./order_file
+import ./order_file { OrderCells }
 import ./orders { Order }
 import ./plan
 import ./report
+import ./revision
 import ./room_file { Room }
 import ./sheets { BadInput, Sheet }
 import ./versions { CatalogChanged }
@@ -43,80 +44,80 @@ table Exit       | code: u8 {
   output_lost    | 3
 }
 
-// The order comes with its file, which may be a pipe and so can't be opened again to revise it.
-fn read_inputs(catalog_folder: cli.File, order: cli.File) -> (Catalog, Order, Sheet) {
+// The order's cells are only kept for `--revised`, so that the other commands don't pay for them.
+data Inputs { catalog: Catalog, order: Order, cells: OrderCells? = none }
+
+// What to print, and how to exit once it's printed.
+data Answer { output: Text, exit: Exit }
+
+fn read_inputs(catalog_folder: cli.File, file: cli.File, keeps_cells: Bool = false) -> Inputs {
+  claim if succeeds { (result.cells is not none) == keeps_cells }
+
   catalog = versions.read_catalog(catalog_folder.path())
-  order_sheet = Sheet { name: order.text(), text: io.read_text(order.path()) }
-  (catalog, order_file.read(order_sheet), order_sheet)
+  sheet = read_sheet(file)
+  if not keeps_cells { return Inputs { catalog, order: order_file.read(sheet) } }
+  (order, cells) = order_file.read_with_cells(sheet)
+  Inputs { catalog, order, cells }
 }
 
 fn read_room(file: cli.File?, catalog: Catalog) -> Room? {
-  named = try file
-  room_file.read(Sheet { name: named.text(), text: io.read_text(named.path()) }, catalog)
+  room_file.read(read_sheet(try file), catalog)
 }
 
-spec fn is_report(output: Str, catalog: Catalog, order: Order, options: CheckOptions) -> Bool {
-  found = report.of(catalog, order)
+fn read_sheet(file: cli.File) -> Sheet {
+  Sheet { name: file.text(), text: io.read_text(file.path()) }
+}
+
+spec fn is_report(output: Str, inputs: Inputs, options: CheckOptions) -> Bool {
+  found = report.of(inputs.catalog, inputs.order)
   if options.json { json.means(output, found) } else { output == found.as_text() }
 }
 
-fn check(catalog: Catalog, order: Order, options: CheckOptions) -> (Text, Exit) {
-  claim result.1 == if order.can_be_built(catalog) { :success } else { :pairs_affected }
-  claim is_report(result.0, catalog, order, options)
+fn check(inputs: Inputs, options: CheckOptions) -> Answer {
+  claim result.exit
+    == if inputs.order.can_be_built(inputs.catalog) { :success } else { :pairs_affected }
+  claim is_report(result.output, inputs, options)
 
-  found = report.of(catalog, order)
-  output = if options.json { found.as_json() } else { found.as_text() }
-  (output, if found.affected_pairs == 0 { :success } else { :pairs_affected })
+  found = report.of(inputs.catalog, inputs.order)
+  Answer {
+    output: if options.json { found.as_json() } else { found.as_text() },
+    exit: if found.affected_pairs == 0 { :success } else { :pairs_affected },
+  }
 }
 
-spec fn is_plan(
-  output: Str,
-  catalog: Catalog,
-  order: Order,
-  order_sheet: Sheet,
-  room: Room?,
-  options: PlanOptions,
-) -> Bool {
-  made = plan.of(catalog, order, room)
-  if not options.revised { return output == made.as_text() }
-  made.as_revised_order(order_sheet) returns revised and output == revised
+spec fn is_plan(output: Str, inputs: Inputs, room: Room?) -> Bool {
+  made = plan.of(inputs.catalog, inputs.order, room)
+  output
+    == if inputs.cells is some(cells) { revision.as_csv(cells, made.shoes) } else { made.as_text() }
 }
 
-fn make_plan(
-  catalog: Catalog,
-  order: Order,
-  order_sheet: Sheet,
-  room: Room?,
-  options: PlanOptions,
-) -> (Text, Exit) {
-  spec is_complete = plan.of(catalog, order, room).can_be_built(catalog)
-  claim if succeeds {
-    result.1 == if is_complete { :success } else { :pairs_affected }
+// Gives the revised order if the order's cells were kept, and otherwise the plan's text.
+fn make_plan(inputs: Inputs, room: Room?) -> Answer {
+  spec is_complete = plan.of(inputs.catalog, inputs.order, room).can_be_built(inputs.catalog)
+  claim result.exit == if is_complete { :success } else { :pairs_affected }
+  claim is_plan(result.output, inputs, room)
+
+  made = plan.of(inputs.catalog, inputs.order, room)
+  output = if inputs.cells is some(cells) {
+    revision.as_csv(cells, made.shoes)
+  } else {
+    made.as_text()
   }
 
-  claim if succeeds {
-    is_plan(result.0, catalog, order, order_sheet, room, options)
-  }
-
-  made = plan.of(catalog, order, room)
-  output = if options.revised { made.as_revised_order(order_sheet) } else { made.as_text() }
-  (output, if made.is_complete() { :success } else { :pairs_affected })
+  Answer { output, exit: if made.is_complete() { :success } else { :pairs_affected } }
 }
 
-// Returns what to print, and how to exit once it's printed.
-fn run(command: Command) -> (Text, Exit) {
+fn run(command: Command) -> Answer {
   match command {
-    :check(catalog_folder, order_path, options) => {
-      (catalog, order, _) = read_inputs(catalog_folder, order_path)
-      check(catalog, order, options)
-    }
+    :check(catalog_folder, order_path, options) =>
+      check(read_inputs(catalog_folder, order_path), options)
     :expand(catalog_folder, order_path) => {
-      (catalog, order, _) = read_inputs(catalog_folder, order_path)
-      (expansion.as_csv(catalog, order), :success)
+      inputs = read_inputs(catalog_folder, order_path)
+      Answer { output: expansion.as_csv(inputs.catalog, inputs.order), exit: :success }
     }
     :plan(catalog_folder, order_path, options) => {
-      (catalog, order, order_sheet) = read_inputs(catalog_folder, order_path)
-      make_plan(catalog, order, order_sheet, read_room(options.room, catalog), options)
+      inputs = read_inputs(catalog_folder, order_path, keeps_cells: options.revised)
+      make_plan(inputs, read_room(options.room, inputs.catalog))
     }
   }
 }
@@ -125,19 +126,12 @@ fn complain(exit: Exit, message: Str) -> u8 {
   io.report(exit.code, "shoeparts: {system.unquoted_line(message)}")
 }
 
-spec fn is_answer(
-  output: Str,
-  command: Command,
-  catalog: Catalog,
-  order: Order,
-  order_sheet: Sheet,
-) -> Bool {
+spec fn is_answer(output: Str, command: Command, inputs: Inputs) -> Bool {
   match command {
-    :check(_, _, options) => is_report(output, catalog, order, options)
-    :expand(_, _) => output == expansion.as_csv(catalog, order)
-    :plan(_, _, options) => any read_room(_, _) returned room {
-      is_plan(output, catalog, order, order_sheet, room, options)
-    }
+    :check(_, _, options) => is_report(output, inputs, options)
+    :expand(_, _) => output == expansion.as_csv(inputs.catalog, inputs.order)
+    :plan(_, _, options) => options.revised == (inputs.cells is not none)
+      and any read_room(_, _) returned room { is_plan(output, inputs, room) }
   }
 }
 
@@ -152,15 +146,16 @@ spec fn is_plan_asked() -> Bool {
 fn main() -> u8 {
   // A script that runs `check` can trust a 0 or a 1, for the catalog and the order that were read.
   claim if result <= 1 {
-    not is_check_asked()
-      or any read_inputs(_, _) returned inputs { (result == 0) == inputs.1.can_be_built(inputs.0) }
+    not is_check_asked() or any read_inputs(_, _, _) returned inputs {
+      (result == 0) == inputs.order.can_be_built(inputs.catalog)
+    }
   }
 
   // So can one that runs `plan`, for the order after its moves.
   claim if result <= 1 {
-    not is_plan_asked() or any read_inputs(_, _) returned inputs {
+    not is_plan_asked() or any read_inputs(_, _, _) returned inputs {
       any read_room(_, _) returned room {
-        (result == 0) == plan.of(inputs.0, inputs.1, room).can_be_built(inputs.0)
+        (result == 0) == plan.of(inputs.catalog, inputs.order, room).can_be_built(inputs.catalog)
       }
     }
   }
@@ -169,17 +164,17 @@ fn main() -> u8 {
   claim if result <= 1 {
     cli.read<Options>(_, _, _, _, _) never returned _
       or any cli.read<Options>(_, _, _, _, _) returned options {
-        any read_inputs(_, _) returned inputs {
-          any run(_) returned outcome {
-            io.printed() == outcome.0.bytes
-              and is_answer(outcome.0, options.command, inputs.0, inputs.1, inputs.2)
+        any read_inputs(_, _, _) returned inputs {
+          any run(_) returned answer {
+            io.printed() == answer.output.bytes
+              and is_answer(answer.output, options.command, inputs)
           }
         }
       }
   }
 
   options = cli.read<Options>("shoeparts") catch e { return cli.report(e) }
-  (output, exit) = run(options.command) catch failure {
+  Answer { output, exit } = run(options.command) catch failure {
     return match failure {
       BadInput(e) => complain(:bad_input, "{e.file}:{e.line}: {e.message}")
       CatalogChanged(e) =>

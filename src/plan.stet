@@ -1,12 +1,9 @@
 // Where to move pairs and which tools to get, as it's printed.
 import ./catalog { Catalog }
 import ./moves { PlannedShoe }
-import ./order_file
 import ./orders { Order, Pairs }
 import ./purchases { Purchase }
-import ./revision
 import ./room_file { Room }
-import ./sheets { Sheet }
 import ./specs/faults_spec { is_buildable }
 import ./specs/moves_spec { are_fates_of }
 import ./specs/purchases_spec { are_needed_as_said, frees_as_said, waiting_pairs }
@@ -104,9 +101,4 @@ pub fn Plan.as_text(self) -> Text {
   text.add("Of {@ordered_pairs.with_noun("pair")}: ")
   text.add("{ready.with_commas()} ready, {moved.with_commas()} moved, ")
   text + "{waiting.with_commas()} waiting, {blocked.with_commas()} blocked\n"
-}
-
-// Takes the file that the plan's order was read from.
-pub fn Plan.as_revised_order(self, order_sheet: Sheet) -> Text {
-  revision.as_csv(order_file.read_as_written(order_sheet), @shoes)
 }

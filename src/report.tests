@@ -2,7 +2,8 @@ import ./complaints { Kind }
 import ./expansion
 import ./model { World }
 import ./plan
-import ./sheets { BadInput, Sheet }
+import ./revision
+import ./sheets { BadInput }
 import ./worlds
 
 test "from the files to the report, the checker agrees with a plain model" (seed: u64) {
@@ -61,7 +62,6 @@ test "a damaged file is refused or checked, and never crashes the checker" (
   name = names[Int(file) % names.size]
   text = damaged(world.file(name), position, byte)
   (catalog, order, _) = worlds.inputs_with(world, name, text) catch BadInput(_) { return }
-  sheet = Sheet { name, text: if name == "order.csv" { text } else { world.file("order.csv") } }
 
   found = of(catalog, order)
   expect found.failures.is_empty() == (found.affected_pairs == 0)
@@ -72,6 +72,8 @@ test "a damaged file is refused or checked, and never crashes the checker" (
   made = plan.of(catalog, order, none)
   expect made.totals.ready == found.ordered_pairs - found.affected_pairs
   expect made.as_text().lines().size == made.transfers.size + made.purchases.size + 1
-  expect made.as_revised_order(sheet).lines().size
-    == sheet.text.lines().count(line => not line.is_blank())
+
+  order_text = if name == "order.csv" { text } else { world.file("order.csv") }
+  expect revision.revise(order_text, catalog, none).lines().size
+    == order_text.lines().count(line => not line.is_blank())
 }

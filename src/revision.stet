@@ -2,10 +2,10 @@
 import csv
 import ./catalog { Shoe }
 import ./moves { PlannedShoe }
-import ./order_file { Line, WrittenOrder }
+import ./order_file { Line, OrderCells }
 
 // Unlike `expand`, this puts no mark before a formula, since every cell has to keep its text.
-pub fn as_csv(written: WrittenOrder, planned: [PlannedShoe]) -> Text {
+pub fn as_csv(written: OrderCells, planned: [PlannedShoe]) -> Text {
   var out = csv.Writer.for_programs(',', line_ending: :lf)
   for row in rows_of(written, planned) { out.write_row(row) }
   out.take_text()
@@ -31,7 +31,7 @@ spec fn is_revision(planned: [PlannedShoe], line: Line, factory_column: Int, row
   }
 }
 
-fn rows_of(written: WrittenOrder, planned: [PlannedShoe]) -> List<List<Text>> {
+fn rows_of(written: OrderCells, planned: [PlannedShoe]) -> List<List<Text>> {
   claim result.size == written.lines.size + 1 and result[0] == written.header
   claim every at, line in written.lines {
     is_revision(planned, line, written.factory_column, result[at + 1])

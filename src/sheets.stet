@@ -23,31 +23,34 @@ pub fn repeated(kind: Str, name: Str) -> Mistake {
 
 pub data BadInput { file: Text, line: Int, message: Text }
 
+// A file's first row as it was written, and where each column that was asked for is in it.
+pub data Header { cells: List<Text>, places: Map<Text, Size> }
+
 // Passes each row to `handle`. Columns are found by name, and those that T lacks are ignored.
 pub fn Sheet.each_row<T: csv.Csv + Owned>(self, handle: fn(T) fails Mistake) {
   _ = @each_row_with_cells<T>((record, _) => handle(record))
 }
 
-// Also passes all of the row's cells as they were written, and returns the header's.
+// Also passes all of the row's cells as they were written, and returns the header.
 pub fn Sheet.each_row_with_cells<T: csv.Csv + Owned>(
   self,
   handle: fn(T, [Text]) fails Mistake,
-) -> List<Text> {
+) -> Header {
   var reader = csv.reader(@text, ',')
   {
     header: List<Text> = if next_filled_row(edit reader) { reader.row } else { [] }
     columns = csv.column_names<T>()
-    places = columns.map(column => place_of(column, header))
+    places = Map.of(columns, column => (column, place_of(column, header)))
     while next_filled_row(edit reader) {
       if reader.row.size != header.size {
         fail Mistake { message: "a row has a different number of cells than the header" }
       }
 
-      cells = places.map(at => "{unicode.trim(reader.row[at])}")
+      cells = places.map((_, at) => "{unicode.trim(reader.row[at])}")
       handle(record_of<T>(columns, cells), reader.row)
     }
 
-    header
+    Header { cells: header, places }
   } catch failure {
     line = reader.line
     fail match failure {
@@ -86,7 +89,7 @@ fn looks_like_dittos(cell: Str) -> Bool {
   false
 }
 
-fn place_of(column: Text, header: [Text]) -> Int {
+fn place_of(column: Text, header: [Text]) -> Size {
   place = find_column(column, header) else fail Mistake { message: "there's no column {column}" }
   if find_column(column, header[place + 1..]) is not none {
     fail Mistake { message: "two columns have the same name" }
@@ -95,7 +98,7 @@ fn place_of(column: Text, header: [Text]) -> Int {
   place
 }
 
-pub fn find_column(column: Str, header: [Text]) -> Size? {
+fn find_column(column: Str, header: [Text]) -> Size? {
   header.find_where(name => unicode.trim(name).lower_ascii() == column)
 }
 

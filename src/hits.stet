@@ -118,6 +118,7 @@ fn add_shoe(
   }
 
   proof complaints.faults_make_complaints(catalog, failed.shoe, failed.faults)
+  shoe_series = series.of(failed.shoe)
   rank = catalog.rank_of(failed.shoe.scale, failed.shoe.size)
   stray_size: Text? = if rank is none { failed.shoe.size } else { none }
   built_size = converted_size(catalog, failed.shoe)
@@ -131,7 +132,7 @@ fn add_shoe(
     }
 
     Diagnosis { kind, subject, shared_molds } = complaints.diagnose(catalog, failed.shoe, fault)
-    topic = Topic { series: series.of(failed.shoe), stray_size, kind, subject }
+    topic = Topic { series: shoe_series, stray_size, kind, subject }
     words = wording.of_fault(catalog, failed.shoe, fault)
     notes = wording.of_molds(catalog, failed.shoe, shared_molds)
 
@@ -148,7 +149,7 @@ fn add_shoe(
   }
 }
 
-fn add(edit found: Map<Topic, Hits>, take topic: Topic, key: Rank, take hit: Hit) {
+fn add(edit found: Map<Topic, Hits>, topic: Topic, key: Rank, take hit: Hit) {
   // No hit ever takes the place of another.
   proved require found.get(topic) is not some(hits) or not hits.has(key)
 

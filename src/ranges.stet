@@ -9,67 +9,65 @@ pub data Range { first: Rank, last: Rank }
 pub fn of<T>(members: Map<Rank, T>, may_span: fn(Rank) -> Bool) -> List<Range> {
   claim are_runs_of(size => members.has(size), may_span, result)
 
-  var marks = List<Bool>()
+  largest = members.keys().max() else return []
+  var marks = List.filled(largest + 1, false)
   for size, _ in members {
     invariant every rank: Rank {
       is_marked(marks, rank) == (members.has(rank) and not _rest.has(rank))
     }
 
-    if size >= marks.size { marks.grow_to(size + 1, false) }
     marks[size] = true
   }
 
   of_marks(marks, may_span)
 }
 
-// The same, but it takes a mark for each size of a scale.
+// The same, but it takes a mark for each size of a scale, and may ask about sizes past the last one
+// that's marked.
 pub fn of_marks(marks: [Bool], may_span: fn(Rank) -> Bool) -> List<Range> {
   claim are_runs_of(size => is_marked(marks, size), may_span, result)
 
-  var ranges = List<Range>()
-  for size, is_member in marks {
+  var ranges = List<Range>(), size = 0
+  while size < marks.size {
     invariant every range in ranges {
-      range.last < size and is_run(rank => is_marked(marks, rank), may_span, range)
+      range.last < size
+        and is_run(rank => is_marked(marks, rank), may_span, range)
+        and is_whole(rank => is_marked(marks, rank), may_span, range)
     }
 
     invariant every done in 0..size {
       not marks[done] or any range in ranges { range.first <= done <= range.last }
     }
 
-    invariant every j in 0..ranges.size {
-      every i in 0..j { ranges[i].last < ranges[j].first }
-    }
-
-    invariant every j in 0..ranges.size {
-      every i in 0..j {
-        any gap in ranges[i].last + 1..ranges[j].first {
-          not is_marked(marks, gap) and answers(may_span, gap, false)
-        }
-      }
-    }
-
-    if not is_member { continue }
-    if ranges.last() is some(open) and spans_gap(may_span, open.last, size) {
-      ranges[ranges.size - 1].last = size
+    if marks[size] {
+      range = starting_at(marks, may_span, size)
+      ranges.push(range)
+      size = range.last + 1
     } else {
-      ranges.push(Range { first: size, last: size })
+      size += 1
     }
   }
 
   ranges
 }
 
-fn spans_gap(may_span: fn(Rank) -> Bool, below: Rank, above: Rank) -> Bool {
-  claim not result or every size in below + 1..above { answers(may_span, size, true) }
-  claim result or any size in below + 1..above { answers(may_span, size, false) }
-
-  for size in below + 1..above {
-    invariant every done in below + 1..size { answers(may_span, done, true) }
-
-    if not ask(may_span, size) { return false }
+fn starting_at(marks: [Bool], may_span: fn(Rank) -> Bool, first: Rank) -> Range {
+  require first < marks.size and marks[first]
+  claim result.first == first and is_run(size => is_marked(marks, size), may_span, result)
+  claim every size in result.last + 1..marks.size {
+    not marks[size]
+      or any gap in result.last + 1..size { not marks[gap] and answers(may_span, gap, false) }
   }
 
-  true
+  var last = first
+  for size in first + 1..marks.size {
+    invariant first <= last < size and marks[last]
+    invariant every done in first..size { marks[done] or answers(may_span, done, true) }
+
+    if marks[size] { last = size } else if not ask(may_span, size) { break }
+  }
+
+  Range { first, last }
 }
 
 // A claim can only say of a named function that it returns, and callers' proofs need to know that.

@@ -35,10 +35,12 @@ pub fn of_fault(catalog: Catalog, shoe: Shoe, fault: Fault) -> Text {
 pub fn of_molds(catalog: Catalog, shoe: Shoe, shared: [SharedMold]) -> List<Text> {
   claim result.is_empty() == shared.is_empty()
 
+  if shared.is_empty() { return [] }
+  style = catalog.styles[shoe.style]
+  scale = catalog.scales[style.scale]
   var notes = List<Text>()
   for mold in shared {
-    scale = scale_of(catalog, shoe)
-    blocks = mold.blocks(scale, catalog.styles[shoe.style].widths).map(block => {
+    blocks = mold.blocks(scale, style.widths).map(block => {
       spans = block.sizes.map(range => scale.span(range.first, range.last))
       "{spans.join(", ")} in {block.widths.join(", ")}"
     })
@@ -54,7 +56,7 @@ fn scale_of(catalog: Catalog, shoe: Shoe) -> read Scale {
 }
 
 // One of the two parts of a joint, and what the fit measures on it.
-data Side { part: Text, measure: Measure }
+data Side { part: Str, measure: read Measure }
 
 fn sides_of(style: Style, joint: Joint) -> List<Side> {
   fit = style.fits[joint.fit]

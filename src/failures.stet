@@ -96,6 +96,8 @@ fn of_topic(catalog: Catalog, topic: Topic, found: Hits, order: ProofOnly<Order>
   }
 
   runs = ranges.of(found, size => topic.complaint(labels[size]).holds(catalog))
+
+  // `holds` answers as the definition does, so these are also the definition's runs.
   prove every range in runs {
     ranges.is_run(size => found.has(size), size => is_justified_at(catalog, topic, size), range)
   }

@@ -61,7 +61,6 @@ fn starting_at(marks: [Bool], may_span: fn(Rank) -> Bool, first: Rank) -> Range 
 
   var last = first
   for size in first + 1..marks.size {
-    invariant first <= last < size and marks[last]
     invariant every done in first..size { marks[done] or answers(may_span, done, true) }
 
     if marks[size] { last = size } else if not ask(may_span, size) { break }

@@ -209,7 +209,6 @@ proof fn runs_are_topic(
       == (is_due(catalog, order, complaint) and topic_of(catalog, complaint) == topic)
   }
 
-  keys_are_labels(catalog, topic)
   prove every i, made in listed {
     is_true_range(catalog, order, made) and every complaint: Complaint {
       makes(catalog, order, made, complaint) == is_within(catalog, order, topic, runs[i], complaint)
